@@ -1,0 +1,64 @@
+// What a definition means, and how it's put back into words.
+import ./features { Feature }
+
+pub type Definition =
+  | has(Feature)
+  | negated(Definition)
+  | all_of(List<Definition>)
+  | any_of(List<Definition>)
+  | unless(rule: Definition, exception: Definition)
+
+// Whether a thing with just these features falls under the definition.
+pub fn Definition.admits(self, thing: [Feature]) -> Bool {
+  match self {
+    :has(feature) => thing.has(feature)
+    :negated(inner) => not inner.admits(thing)
+    :all_of(parts) => parts.all(part => part.admits(thing))
+    :any_of(parts) => parts.any(part => part.admits(thing))
+    :unless(rule, exception) => rule.admits(thing) and not exception.admits(thing)
+  }
+}
+
+// The features whose presence or absence settles whether the thing is admitted.
+pub fn Definition.deciding_features(self, thing: [Feature]) -> List<Feature> {
+  var found = List<Feature>()
+  @collect_deciding(thing, edit found)
+  found
+}
+
+// Follows only the parts that pull the same way as the whole.
+fn Definition.collect_deciding(self, thing: [Feature], edit found: List<Feature>) {
+  is_admitted = @admits(thing)
+  match self {
+    :has(feature) => found.push_unique(feature)
+    :negated(inner) => inner.collect_deciding(thing, edit found)
+    :all_of(parts) | :any_of(parts) => for part in parts {
+      if part.admits(thing) == is_admitted { part.collect_deciding(thing, edit found) }
+    }
+    :unless(rule, exception) => {
+      if rule.admits(thing) == is_admitted { rule.collect_deciding(thing, edit found) }
+      if exception.admits(thing) != is_admitted { exception.collect_deciding(thing, edit found) }
+    }
+  }
+}
+
+// The definition as words that follow "it". Every inner group is in brackets, so that the student
+// can see how a line was understood.
+pub fn Definition.wording(self) -> Text {
+  match self {
+    :has(feature) => feature.present
+    :negated(:has(feature)) => feature.absent
+    :negated(inner) => "is not such that (it {inner.wording()})"
+    :all_of(parts) => parts.map(part => part.grouped()).join(" and ")
+    :any_of(parts) => parts.map(part => part.grouped()).join(" or ")
+    :unless(rule, exception) => "{rule.beside_unless()}, unless it {exception.beside_unless()}"
+  }
+}
+
+fn Definition.grouped(self) -> Text {
+  if self is :has(_) | :negated(_) { @wording() } else { "({@wording()})" }
+}
+
+fn Definition.beside_unless(self) -> Text {
+  if self is :unless(_, _) { @grouped() } else { @wording() }
+}

@@ -1,0 +1,35 @@
+fn savory_bread() -> Definition {
+  :unless(:all_of([:has(:bread), :any_of([:has(:meat), :has(:cheese)])]), :has(:sweet))
+}
+
+test "and, or and unless mean what they do in English" {
+  expect savory_bread().admits([:bread, :meat])
+  expect savory_bread().admits([:cheese, :meat, :bread])
+  expect not savory_bread().admits([:bread])
+  expect not savory_bread().admits([:meat])
+  expect not savory_bread().admits([:bread, :meat, :sweet])
+  expect not savory_bread().admits([:sweet])
+}
+
+test "only the features that matter are given as reasons" {
+  expect savory_bread().deciding_features([:bread, :meat, :hot]) == [:bread, :meat, :sweet]
+  expect savory_bread().deciding_features([:bread]) == [:meat, :cheese]
+  expect savory_bread().deciding_features([:bread, :meat, :sweet]) == [:sweet]
+}
+
+test "anything that shares the reasons shares the verdict" (
+  definition: Definition,
+  thing: List<Feature>,
+  other: List<Feature>,
+) {
+  reasons = definition.deciding_features(thing)
+  alike = thing.filter(feature => reasons.has(feature))
+    + other.filter(feature => not reasons.has(feature))
+  expect definition.admits(alike) == definition.admits(thing)
+}
+
+expect savory_bread().wording() == "has bread and (has meat or has cheese), unless it is sweet"
+expect Definition.negated(:has(:bread)).wording() == "has no bread"
+
+expect Definition.negated(:any_of([:has(:hot), :has(:sweet)])).wording()
+  == "is not such that (it is hot or is sweet)"
