@@ -1,0 +1,93 @@
+// Reads a definition. From the loosest to the tightest, its parts are joined by "unless", ", or",
+// ", and", "or" and "and".
+import ./definitions { Definition }
+import ./features { Topic }
+import ./tokens { Joint, Token }
+
+pub type Problem = unknown_word(Text) | missing_feature | unmatched_bracket | too_deep
+
+type Parser { tokens: List<Token>, at: Size = 0 }
+
+pub fn parse(topic: Topic, line: [Text]) -> Definition {
+  found = tokens.read(topic, line) catch e { fail Problem.unknown_word(e.word) }
+  var parser = Parser { tokens: found }
+  definition = parser.definition() catch TooDeep(_) { fail Problem.too_deep }
+  if parser.peek() is not none { fail Problem.unmatched_bracket }
+  definition
+}
+
+fn Parser.peek(self) -> Token? { @tokens.get(@at) }
+
+fn Parser.eat(edit self, token: Token) -> Bool {
+  if @peek() != token { return false }
+  @at += 1
+  true
+}
+
+// A second "unless" makes an exception to the first one's exception.
+fn Parser.definition(edit self) -> Definition {
+  max_depth 100
+
+  rule = @series(:loose_or)
+  if @eat(:unless) { :unless(rule, @definition()) } else { rule }
+}
+
+fn Parser.series(edit self, joint: Joint) -> Definition {
+  var parts = List<Definition>()
+  loop {
+    parts.push(match joint {
+      :loose_or => @series(:loose_and)
+      :loose_and => @series(:tight_or)
+      :tight_or => @series(:tight_and)
+      :tight_and => @term()
+    })
+
+    // "Bread without meat" needs no "and".
+    is_implied = @peek() is some(:feature(_, _) | :negation | :either | :open)
+    if not is_implied and not @eat(:joint(joint)) { return joined(joint, parts) }
+  }
+}
+
+fn Parser.term(edit self) -> Definition {
+  max_depth 100
+
+  if @eat(:negation) { return :negated(@term()) }
+
+  if @eat(:either) {
+    var parts: List<Definition> = [@term()]
+    while @eat(:joint(:tight_or)) { parts.push(@term()) }
+    return joined(:tight_or, parts)
+  }
+
+  if @eat(:open) {
+    inner = @definition()
+    if not @eat(:close) { fail Problem.unmatched_bracket }
+    return inner
+  }
+
+  @adjacent_features()
+}
+
+// Features side by side make one term, as in "two slices of bread".
+fn Parser.adjacent_features(edit self) -> Definition {
+  var parts = List<Definition>()
+  while @peek() is some(:feature(feature, is_present)) {
+    parts.push_unique(if is_present { :has(feature) } else { :negated(:has(feature)) })
+    @at += 1
+  }
+
+  if parts.is_empty() { fail Problem.missing_feature }
+  joined(:tight_and, parts)
+}
+
+// Joins the parts, and drops any grouping that makes no difference.
+fn joined(joint: Joint, take parts: List<Definition>) -> Definition {
+  if parts.size == 1 { return parts.remove(0) }
+
+  match joint {
+    :loose_and | :tight_and =>
+      :all_of(parts.flat_map(part => if part is :all_of(inner) { inner } else { [part] }))
+    :loose_or | :tight_or =>
+      :any_of(parts.flat_map(part => if part is :any_of(inner) { inner } else { [part] }))
+  }
+}

@@ -1,0 +1,92 @@
+import ./features { Feature }
+import ./words
+
+fn read_back(line: Str) -> Text { parse(:sandwich, words.split(line)).wording() }
+
+test "and binds more tightly than or, and or than unless" {
+  expect read_back("bread and filling or wrapped unless sweet or hot")
+    == "(has bread and has a filling) or is wrapped, unless it is sweet or is hot"
+  expect read_back("bread and (filling or wrapped)")
+    == "has bread and (has a filling or is wrapped)"
+  expect read_back("bread unless hot unless cheese")
+    == "has bread, unless it (is hot, unless it has cheese)"
+  expect read_back("not hot or sweet") == "is not hot or is sweet"
+}
+
+test "a definition may be an ordinary sentence" {
+  expect read_back("A sandwich is a filling between two slices of bread.")
+    == "has a filling and has two outer pieces and has bread"
+  expect read_back("Something is a sandwich if and only if it's cold and isn't sweet")
+    == "is not hot and is not sweet"
+  expect read_back("bread with meat or cheese") == "has bread and (has meat or has cheese)"
+  expect read_back("either meat or cheese and bread") == "(has meat or has cheese) and has bread"
+  expect read_back("bread without meat or cheese")
+    == "has bread and is not such that (it has meat or has cheese)"
+  expect read_back("neither hot nor sweet, except when folded")
+    == "is not hot and is not sweet, unless it is folded"
+}
+
+test "commas make lists and groups" {
+  expect read_back("bread, filling, unless hot, sweet or wrapped")
+    == "has bread and has a filling, unless it is hot or is sweet or is wrapped"
+  expect read_back("hot, sweet, or wrapped") == "is hot or is sweet or is wrapped"
+  expect read_back("meat or cheese, and bread") == "(has meat or has cheese) and has bread"
+  expect read_back("meat or cheese but not hot") == "(has meat or has cheese) and is not hot"
+  expect read_back("It has bread. It is hot or sweet.") == "has bread and (is hot or is sweet)"
+  expect read_back("bread, (meat or cheese)") == "has bread and (has meat or has cheese)"
+}
+
+test "what can't be understood is refused" {
+  expect read_back("bread and mustard") fails Problem.unknown_word("mustard")
+  expect read_back("bread if hot") fails Problem.unknown_word("if")
+  expect read_back(
+    each("", "a sandwich", "bread and", "unless hot", "not", "()")
+  ) fails Problem.missing_feature
+  expect read_back(each("(bread", "bread)")) fails Problem.unmatched_bracket
+  expect read_back(each("(", "not ", "hot unless ").repeat(200) + "hot") fails Problem.too_deep
+}
+
+test "every way to name a feature names just that feature" {
+  feature = each(Feature.all)
+  for name in "{feature.present}/{feature.synonyms}".split('/') {
+    expect parse(feature.topic, words.split(name)) == :has(feature)
+  }
+
+  for name in "{feature.absent}/{feature.opposites}".trim_suffix("/").split('/') {
+    expect parse(feature.topic, words.split(name)) == :negated(:has(feature))
+  }
+}
+
+// Random words seldom parse, so lines are generated from a grammar.
+type Line = leaf(Leaf) | prefixed(Prefix, Line) | linked(Line, Link, Line) | bracketed(Line)
+type Leaf = bread | hot | cold | sweet
+type Prefix = no | either | without
+
+table Link  | text: Str {
+  both      | "and"
+  one       | "or"
+  comma     | ","
+  comma_and | ", and"
+  comma_or  | ", or"
+  nor       | "nor"
+  unless    | "unless"
+  nothing   | ""
+}
+
+fn Line.typed(self) -> Text {
+  match self {
+    :leaf(leaf) => leaf.name
+    :prefixed(prefix, line) => "{prefix.name} {line.typed()}"
+    :linked(left, link, right) => "{left.typed()} {link.text} {right.typed()}"
+    :bracketed(line) => "({line.typed()})"
+  }
+}
+
+test "typing what was read back gives the same definition" (line: Line) {
+  definition = parse(:sandwich, words.split(line.typed()))
+  expect parse(:sandwich, words.split(definition.wording())) == definition
+}
+
+test "an unknown word is never skipped" (before: Line, after: Line) {
+  expect read_back("{before.typed()} rarely {after.typed()}") fails Problem.unknown_word("rarely")
+}

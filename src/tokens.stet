@@ -1,0 +1,98 @@
+// Finds the features and the joining words in a typed definition.
+import ./features { Feature, Topic }
+
+pub type Token =
+  | feature(Feature, is_present: Bool)
+  | joint(Joint)
+  | negation
+  | either  // This starts a run of alternatives that belong together.
+  | unless
+  | comma
+  | open
+  | close
+
+// A loose joint follows a comma, and so joins all that's on each side of it.
+pub type Joint = loose_or | loose_and | tight_or | tight_and
+
+pub data UnknownWord { word: Text }
+
+type Phrase { words: List<Text>, tokens: List<Token> }
+
+// Words that can be left out without changing what a definition admits.
+const padding = "a/an/the/some/any/it/its/is/are/be/has/have/having/does/do/can/must/that/which"
+  + "/such/something/anything/thing/made/of/from/in/contains/containing"
+
+const exceptions = "unless/except/except if/except when/but not if/but not when"
+
+fn phrases(spellings: Str, tokens: [Token]) -> List<Phrase> {
+  spellings.split('/')
+    .filter(spelling => not spelling.is_empty())
+    .map(spelling => Phrase { words: spelling.words().map(word => "{word}"), tokens })
+}
+
+fn after_pause(spellings: Str, tokens: [Token]) -> List<Phrase> {
+  spellings.split('/').list().flat_map(spelling => phrases(", {spelling}/; {spelling}", tokens))
+}
+
+fn vocabulary(topic: Topic) -> List<Phrase> {
+  var known = phrases(padding, [])
+  known += phrases("and/&", [:joint(:tight_and)])
+  known += phrases("or", [:joint(:tight_or)])
+  known += phrases(";/but", [:joint(:loose_and)]) + after_pause("and/but", [:joint(:loose_and)])
+  known += after_pause("or", [:joint(:loose_or)])
+  known += phrases("not/no/neither/lacks/lacking", [:negation])
+  known += phrases("nor/, nor", [:joint(:tight_and), :negation])
+  known += phrases("either/with", [:either])
+  known += phrases("without", [:negation, :either])
+  known += phrases(exceptions, [:unless]) + after_pause(exceptions, [:unless])
+  known += phrases(",", [:comma]) + phrases("(", [:open]) + phrases(")", [:close])
+  for feature in topic.features() {
+    known += phrases(feature.synonyms, [:feature(feature, true)])
+    known += phrases(feature.opposites, [:feature(feature, false)])
+  }
+
+  known
+}
+
+// Drops an opening such as "a sandwich is" or "something is a sandwich if".
+fn without_preamble(topic: Topic, line: [Text]) -> [Text] {
+  at = line.find_where(word => not padding.split('/').has(word)) else return line
+  if line[at] != topic.name { return line }
+
+  rest = line[at + 1..]
+  match rest {
+    ["if", "and", "only", "if", ..] => rest[4..]
+    ["if" | "iff" | "when" | "means" | "=" | ";", ..] => rest[1..]
+    else => rest
+  }
+}
+
+// A comma in a list stands for the next joining word, as in "hot, sweet or wrapped".
+fn resolve_commas(edit tokens: List<Token>) {
+  var next = Joint.tight_and, outer = List<Joint>()
+  for at in reverse 0..tokens.size {
+    match tokens[at] {
+      :comma => tokens[at] = :joint(next)
+      :joint(joint) => next = joint
+      :either | :unless => next = :tight_and
+      :close => outer.push(replace(edit next, :tight_and))
+      // The parser reports a bracket that has no partner.
+      :open => if outer.pop() is some(joint) { next = joint }
+      :feature(_, _) | :negation => {}
+    }
+  }
+}
+
+pub fn read(topic: Topic, line: [Text]) -> List<Token> {
+  known = vocabulary(topic)
+  var tokens = List<Token>(), rest = without_preamble(topic, line)
+  while not rest.is_empty() {
+    matches = known.filter(phrase => rest.first_items(phrase.words.size) == phrase.words)
+    longest = matches.max_by(phrase => phrase.words.size) else fail UnknownWord { word: rest[0] }
+    tokens.extend(longest.tokens)
+    rest = rest[longest.words.size..]
+  }
+
+  resolve_commas(edit tokens)
+  tokens
+}

@@ -1,0 +1,34 @@
+// Splits a typed line into plain words, so that nothing else has to care about case or punctuation.
+
+const respellings: List<(Text, Text)> = [
+  ("’", "'"),
+  ("can't", "can not"),
+  ("cannot", "can not"),
+  ("n't", " not"),
+  ("it's", "it is"),
+  ("that's", "that is"),
+]
+
+// Brackets, commas and question marks come back as words, and any longer pause as a semicolon.
+pub fn split(line: Str) -> List<Text> {
+  var plain = line.lower_ascii()
+  for (from, to) in respellings { plain = plain.replace(from, to) }
+
+  var spaced = ""
+  for char in plain.chars {
+    match char {
+      '(' | ')' | ',' | '?' => spaced.add(" {char} ")
+      ';' | ':' | '.' | '!' => spaced.add(" ; ")
+      '-' | '"' => spaced.add(" ")
+      else => spaced.push_char(char)
+    }
+  }
+
+  var words: List<Text> = spaced.words().map(word => "{word}")
+  while words.last() is some("," | ";") { _ = words.pop() }
+  words
+}
+
+expect split("It's HOT; (open-faced)...") == ["it", "is", "hot", ";", "(", "open", "faced", ")"]
+expect split("isn’t it?") == ["is", "not", "it", "?"]
+expect split(" \t. ").is_empty()
