@@ -1,0 +1,10 @@
+// The examiner keeps a cabinet of examples for each topic.
+import ./cabinets/sandwiches
+import ./examples { Example }
+import ./features { Topic }
+
+pub fn of(topic: Topic) -> List<Example> {
+  match topic {
+    :sandwich => sandwiches.cabinet
+  }
+}
