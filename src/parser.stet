@@ -33,6 +33,8 @@ fn Parser.definition(edit self) -> Definition {
 }
 
 fn Parser.series(edit self, joint: Joint) -> Definition {
+  max_depth 400  // Each bracket passes through here once for each kind of joint.
+
   var parts = List<Definition>()
   loop {
     parts.push(match joint {
