@@ -1,0 +1,71 @@
+import ./cabinets
+import ./features { Topic }
+import ./helpers { defined, named }
+
+fn begin(line: Str) -> Exam { Exam.new(cabinets.of(:sandwich), defined(line)) }
+
+test "an amendment concedes nothing" {
+  var exam = begin("edible")
+  _ = exam.hear(:definition(defined("bread")))
+  expect exam.position.rulings.is_empty()
+}
+
+test "after a concession, yes and no aren't rulings until he asks again" {
+  var exam = begin("edible")
+  soup = named("a bowl of soup")
+  expect exam.hear(:answer(false)) == :rule(soup, false)
+  expect exam.objection() == soup
+  expect exam.hear(:answer(each(true, false))) is none
+
+  _ = exam.hear(:definition(defined("hot")))
+  expect exam.hear(:answer(true)) == :rule(soup, true)
+}
+
+test "a reversal needs a ruling that's under discussion" {
+  var exam = begin("edible")
+  soup = named("a bowl of soup")
+  expect exam.hear(:reversal) is none
+  _ = exam.hear(:answer(true))
+  expect exam.hear(:reversal) == :rule(soup, false)
+
+  _ = exam.hear(:definition(defined("bread")))
+  expect exam.hear(:reversal) is none
+
+  _ = exam.hear(:definition(defined("hot")))
+  _ = exam.hear(:ruling(named("a taco"), true))
+  expect exam.hear(:reversal) == :rule(soup, true)
+}
+
+test "a student who bites every bullet is never asked twice" (
+  topic: Topic,
+  definition: Definition,
+) {
+  var exam = Exam.new(cabinets.of(topic), definition)
+  while exam.question() is some(asked) {
+    expect exam.position.ruling(asked) is none
+    _ = exam.hear(:answer(not asked.counts))
+  }
+
+  expect exam.objection() is none
+}
+
+test "whatever has been ruled, some definition ends the exam" (
+  topic: Topic,
+  rulings: List<(u8, Bool)>,
+) {
+  cabinet = cabinets.of(topic)
+  var exam = Exam.new(cabinet, :has(topic.features()[0]))
+  for (at, counts) in rulings {
+    _ = exam.hear(:ruling(cabinet[Int(at) % cabinet.size], counts))
+  }
+
+  var portraits = List<Definition>()
+  for example in cabinet.filter(example => exam.position.ruling(example) else example.counts) {
+    portraits.push(:all_of(topic.features().map(feature => {
+      if example.features.has(feature) { Definition.has(feature) } else { :negated(:has(feature)) }
+    })))
+  }
+
+  _ = exam.hear(:definition(:any_of(portraits)))
+  expect exam.objection() is none
+}
