@@ -1,0 +1,88 @@
+// Works out what kind of thing the student has typed. A line counts as a ruling only if all of it
+// is one, since a guess here could put words in the student's mouth.
+import ./examples { Example }
+import ./exams { Statement }
+import ./features { Topic }
+import ./parser
+import ./words
+
+pub table Command | spellings: Str {
+  help            | "help/?"
+  features        | "features"
+  position        | "position"
+  quit            | "quit/exit/i give up"
+}
+
+pub type Input = blank | command(Command) | statement(Statement) | unclear(Confusion)
+pub type Confusion = qualified_answer | unknown_example | bad_definition(parser.Problem)
+
+const assents = "yes/y/certainly/of course/obviously"
+const denials = "no/n/certainly not/of course not/obviously not"
+
+pub fn read(topic: Topic, cabinet: [Example], typed: Str) -> Input {
+  line = words.split(typed)
+  whole = line.join(" ")
+  if line.is_empty() { return :blank }
+  for command in Command.all {
+    if command.spellings.split('/').has(whole) { return :command(command) }
+  }
+
+  if whole == "reverse" { return :statement(:reversal) }
+  if assents.split('/').has(whole) { return :statement(:answer(true)) }
+  if denials.split('/').has(whole) { return :statement(:answer(false)) }
+
+  if read_verdict(topic, line) is some(verdict) {
+    if verdict.subject == ["it"] { return :statement(:answer(verdict.counts)) }
+    for example in cabinet {
+      if without_articles(words.split(example.name)) == verdict.subject {
+        return :statement(:ruling(example, verdict.counts))
+      }
+    }
+
+    // "Anything with bread is a sandwich" has a ruling's shape, but it's a definition.
+    if line[0] == "anything" and whole.ends_with(" is a {topic.name}") {
+      return read_definition(topic, line[..line.size - 3])
+    }
+
+    if line.last() == topic.name { return :unclear(:unknown_example) }
+  }
+
+  // Otherwise "no it has no bread" would be read as a double negative.
+  if line is ["yes", ..] | ["no", "," | ";" | "?" | "it" | "that" | "not" | "because" | "but", ..] {
+    return :unclear(:qualified_answer)
+  }
+
+  read_definition(topic, line)
+}
+
+fn read_definition(topic: Topic, line: [Text]) -> Input {
+  definition = parser.parse(topic, line) catch problem { return :unclear(:bad_definition(problem)) }
+  :statement(:definition(definition))
+}
+
+type Verdict { subject: List<Text>, counts: Bool }
+
+// Reads "[yes,] SUBJECT is [a sandwich]" or "[no,] SUBJECT is not [a sandwich]".
+fn read_verdict(topic: Topic, line: [Text]) -> Verdict? {
+  var subject = without_articles(line)
+  _ = drop_last(edit subject, topic.name)
+  counts = not drop_last(edit subject, "not")
+  if not drop_last(edit subject, "is") { return none }
+
+  if subject.first() is some("yes" | "no") {
+    if (subject.remove(0) == "yes") != counts { return none }
+    if subject.first() is some("," | ";") { _ = subject.remove(0) }
+  }
+
+  if subject.is_empty() { none } else { Verdict { subject, counts } }
+}
+
+fn drop_last(edit line: List<Text>, word: Str) -> Bool {
+  if line.last() != word { return false }
+  _ = line.pop()
+  true
+}
+
+fn without_articles(line: [Text]) -> List<Text> {
+  line.filter(word => word is not "a" | "an" | "the")
+}

@@ -1,0 +1,54 @@
+import ./cabinets
+import ./helpers { defined, named }
+
+fn heard(line: Str) -> Input { read(:sandwich, cabinets.of(:sandwich), line) }
+
+test "yes and no can be said in several ways" {
+  for line in ["yes", " Y ", "Of course!", "it is", "Yes, it's a sandwich."] {
+    expect heard(line) == :statement(:answer(true))
+  }
+
+  for line in ["no", "N", "of course not", "it isn't", "No it is not a sandwich"] {
+    expect heard(line) == :statement(:answer(false))
+  }
+}
+
+test "every example can be ruled on by name" {
+  topic = each(Topic.all)
+  cabinet = cabinets.of(topic)
+  for example in cabinet {
+    expect read(topic, cabinet, "{example.name} is a {topic.name}")
+      == :statement(:ruling(example, true))
+    expect read(topic, cabinet, "No, {example.name} isn't a {topic.name}.")
+      == :statement(:ruling(example, false))
+  }
+}
+
+expect heard("the hot dog is") == :statement(:ruling(named("a hot dog"), true))
+
+test "a question, a hedge or a muddle is never a ruling" {
+  for line in [
+    "yes?", "yes and no", "yes it is not", "no it is", "no it has no bread", "No. Bread",
+  ] {
+    expect heard(line) == :unclear(:qualified_answer)
+  }
+
+  for line in ["I doubt that a taco is a sandwich", "cheese is a sandwich"] {
+    expect heard(line) == :unclear(:unknown_example)
+  }
+
+  for line in ["a taco is a sandwich?", "is a taco a sandwich"] {
+    expect heard(line) == :unclear(:bad_definition(:unknown_word("taco")))
+  }
+}
+
+test "a definition may look like an answer or a ruling" {
+  expect heard("no bread") == :statement(:definition(defined("not bread")))
+  expect heard("Anything with bread is a sandwich") == :statement(:definition(defined("bread")))
+  expect heard("anything sweet is not a sandwich") == :unclear(:unknown_example)
+}
+
+expect heard("") == :blank
+expect heard("?") == :command(:help)
+expect heard("I give up!") == :command(:quit)
+expect heard("Reverse") == :statement(:reversal)
