@@ -1,0 +1,116 @@
+// What the examiner says. He decides nothing here, and takes every fact from the exam's record.
+import ./definitions { Definition }
+import ./english { capitalized, facts, thesis, verdict }
+import ./examples { Example }
+import ./exams { Exam, Move }
+import ./features { Topic }
+
+// From this certainty up, he finds disagreement absurd and not just mistaken.
+const beyond_dispute = 5
+
+const introductions: List<Text> = [
+  "Consider",
+  "I have here",
+  "Let me show you",
+  "From the next drawer I take",
+  "I wonder whether you have met",
+]
+
+const on_amendment: List<Text> = [
+  "An amendment.",
+  "Very well, we begin again.",
+  "The creature grows another leg.",
+  "Ingenious.",
+  "I shall need a fresh page.",
+]
+
+const on_agreement: List<Text> = ["Quite so.", "I am relieved to hear it.", "There we agree."]
+
+const on_dissent: List<Text> = [
+  "I think otherwise, but respectable people have said it.",
+  "That is not my view, but it is your examination.",
+  "A professorship has been lost over less. Still, it stands.",
+]
+
+const on_absurdity: List<Text> = [
+  "I am writing that down in ink.",
+  "You said it without blinking. The Stoics would have admired you.",
+  "I have examined for forty years, and that is new.",
+  "I shall read that out at dinner.",
+  "It is a heavy price, but I see that you mean to pay it.",
+]
+
+// He varies his words by the length of the record, so the same exam always reads the same.
+fn vary(choices: [Text], exam: Exam) -> Text { choices[exam.moves.size % choices.size] }
+
+pub fn opening(topic: Topic) -> Text {
+  "Come in, and mind the cabinet. There is only one question, and a child could answer it."
+    + " What makes something a {topic.name}?"
+}
+
+pub fn first_reply(topic: Topic, exam: Exam) -> Text {
+  "So {thesis(topic, exam.position.definition)}.\n{challenge(topic, exam, none)}"
+}
+
+// His reply to the move that took the exam from `before` to where it is now.
+pub fn reply(topic: Topic, before: Exam, move: Move, exam: Exam) -> Text {
+  reaction = match move {
+    :define(definition) => on_definition(topic, before, definition)
+    :rule(example, counts) => on_ruling(topic, before, example, counts)
+  }
+
+  "{reaction}\n{challenge(topic, exam, before.objection())}"
+}
+
+fn on_definition(topic: Topic, before: Exam, definition: Definition) -> Text {
+  if before.moves.has(:define(definition)) {
+    "You have tried that already, but as you wish: {thesis(topic, definition)}."
+  } else {
+    "{vary(on_amendment, before)} Now {thesis(topic, definition)}."
+  }
+}
+
+fn on_ruling(topic: Topic, before: Exam, example: Example, counts: Bool) -> Text {
+  ruling = verdict(topic, example, counts)
+  if before.position.ruling(example) is some(earlier) {
+    if earlier == counts { return "So you stand by it: {ruling}." }
+    return "So {ruling} after all. I shall cross out your old ruling, but legibly."
+  }
+
+  if counts == example.counts { return "{vary(on_agreement, before)} {capitalized(ruling)}." }
+
+  remarks = if example.certainty >= beyond_dispute { on_absurdity } else { on_dissent }
+  "{capitalized(ruling)}. {vary(remarks, before)}"
+}
+
+fn challenge(topic: Topic, exam: Exam, last_raised: Example?) -> Text {
+  raised = exam.objection()
+    else return "Then what about... no. Or... no. Your definition fits every ruling that you have given,"
+      + " and every other example in my cabinet. I have nothing left."
+
+  complaint = treatment(exam, raised)
+  question = "{raised.name} a {topic.name}?"
+  if exam.question() is none {
+    return "Yet your definition {complaint}. It will have to be amended."
+  }
+
+  if exam.position.ruling(raised) is some(ruled) {
+    return "But you yourself ruled that {verdict(topic, raised, ruled)}, and your definition"
+      + " {complaint}. I ask again: is {question}"
+  }
+
+  introduction = if last_raised == raised {
+    "That does not dispose of {raised.name}."
+  } else {
+    "{vary(introductions, exam)} {raised.name}. {raised.description}"
+  }
+
+  "{introduction} Your definition {complaint}. Is {question}"
+}
+
+// Gives "excludes it, since it has no bread".
+fn treatment(exam: Exam, example: Example) -> Text {
+  verb = if exam.position.admits(example) { "admits" } else { "excludes" }
+  reasons = exam.position.definition.deciding_features(example.features)
+  "{verb} it, since it {facts(example, reasons)}"
+}

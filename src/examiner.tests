@@ -1,0 +1,50 @@
+import ./exams { Statement }
+import ./helpers { defined, named }
+
+fn begin(line: Str) -> Exam {
+  Exam.new([named("a ham sandwich"), named("a mattress"), named("a taco")], defined(line))
+}
+
+fn say(edit exam: Exam, statement: Statement) -> Text {
+  before = copy exam
+  move = exam.hear(statement) else panic("he wasn't listening")
+  reply(:sandwich, before, move, exam)
+}
+
+test "he reads a definition back, and says why it gets a case wrong" {
+  expect first_reply(:sandwich, begin("bun and filling"))
+    == "So a thing is a sandwich when it has a bun and has a filling.\n"
+      + "I have here a ham sandwich. Bread, ham, bread. It was to have been my lunch."
+      + " Your definition excludes it, since it has no bun. Is a ham sandwich a sandwich?"
+}
+
+test "a concession calls for an amendment, and is held against later ones" {
+  var exam = begin("filling")
+  expect say(edit exam, :answer(false))
+    == "I am relieved to hear it. A mattress is not a sandwich.\n"
+      + "Yet your definition admits it, since it has a filling. It will have to be amended."
+  expect say(edit exam, :definition(defined("bread"))).ends_with("Is a taco a sandwich?")
+  expect say(edit exam, :definition(defined("filling")))
+    == "You have tried that already, but as you wish: a thing is a sandwich when it has a filling.\n"
+      + "But you yourself ruled that a mattress is not a sandwich, and your definition admits it,"
+      + " since it has a filling. I ask again: is a mattress a sandwich?"
+  expect say(edit exam, :answer(false)).starts_with("So you stand by it: a mattress is not a")
+  expect say(edit exam, :reversal).starts_with("So a mattress is a sandwich after all.")
+}
+
+test "he notices an amendment that misses the point" {
+  var exam = begin("filling")
+  expect say(edit exam, :definition(defined("cold")))
+    .contains("That does not dispose of a mattress.")
+}
+
+test "he accepts a bitten bullet, and admits when he has nothing left" {
+  var exam = begin("filling")
+  absurd = say(edit exam, :answer(true))
+  expect absurd.starts_with("A mattress is a sandwich. You said it without blinking.")
+  expect not absurd.contains("nothing left")
+
+  arguable = say(edit exam, :answer(true))
+  expect arguable.starts_with("A taco is a sandwich. A professorship")
+  expect arguable.ends_with("I have nothing left.")
+}
