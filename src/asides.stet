@@ -1,0 +1,76 @@
+// Help for the player, outside the dialogue.
+import printf
+import ./english { capitalized, facts, thesis, verdict }
+import ./exams { Exam, Statement }
+import ./features { Topic }
+import ./inputs { Confusion }
+
+pub fn features(topic: Topic) -> Text {
+  "You may say whether a thing {topic.features().map(feature => feature.present).join(", ")}."
+}
+
+table sample_definition(topic: Topic) -> Str {
+  :sandwich => "bread and (meat or cheese) unless sweet"
+}
+
+pub fn how_to_define(topic: Topic) -> Text {
+  "Type a definition that joins features by and, or, not and unless, such as:\n"
+    + "{sample_definition(topic)}\nOr type help."
+}
+
+pub fn help(topic: Topic) -> Text {
+  [
+    "A definition replaces your last one, as in:\n{sample_definition(topic)}",
+    "yes, no: rule on the case that he has asked about.",
+    "NAME is (or is not) a {topic.name}: rule on any case by name.",
+    "reverse: turn the ruling under discussion into its opposite.",
+    "features: list what a definition can mention.",
+    "position: see your definition and your rulings.",
+    "quit: leave, and get the printed dialogue.",
+  ].join("\n")
+}
+
+// Describes the case at hand, and says what the student can do about it.
+pub fn prompt(exam: Exam) -> Text? {
+  raised = try exam.objection()
+  choices = if exam.question() is none {
+    "Type a new definition, or type reverse to change your ruling."
+  } else {
+    "Type yes, no, or a new definition."
+  }
+
+  "It {facts(raised, raised.features)}.\n{choices}"
+}
+
+pub fn explain(confusion: Confusion) -> Text {
+  match confusion {
+    :qualified_answer => "One thing at a time: type just yes, just no, or just a definition."
+    :unknown_example => "He has no example by that name. Call it exactly what he called it."
+    :bad_definition(:unknown_word(word)) =>
+      "He doesn't know the word \"{printf.replace_control_chars(word)}\". Type features for a list."
+    :bad_definition(:missing_feature) => "A feature is missing. Type the whole definition, with one on each side of and, or and unless."
+    :bad_definition(:unmatched_bracket) => "One of those brackets has no partner."
+    :bad_definition(:too_deep) => "That is nested too deeply, even for a philosopher."
+  }
+}
+
+pub fn out_of_turn(statement: Statement) -> Text {
+  if statement is :reversal {
+    "No ruling of yours is under discussion."
+  } else {
+    "You have ruled already. Type a new definition, or type reverse."
+  }
+}
+
+// Lists each ruling with its example's features, which is what an amendment has to work with.
+pub fn position(topic: Topic, begun: Exam?) -> Text {
+  exam = begun else return "You have no position yet."
+  var lines: List<Text> = ["{capitalized(thesis(topic, exam.position.definition))}."]
+  for example in exam.cabinet {
+    counts = exam.position.ruling(example) else continue
+    ruling = capitalized(verdict(topic, example, counts))
+    lines.push("* {ruling}. It {facts(example, example.features)}.")
+  }
+
+  lines.join("\n")
+}

@@ -1,0 +1,46 @@
+import server/scenarios { becomes_true, run_command, start_command }
+
+// Undoes the wrapping, so that a test can look for a sentence.
+fn unwrapped(output: Str) -> Text { output.words().list().join(" ") }
+
+fn sit(arguments: Str, input: [u8]) -> Text {
+  result = run_command(arguments, input)
+  expect result.exit_code == 0 and result.stderr == ""
+  unwrapped(result.stdout)
+}
+
+fn with_program(scene: fn()) { scenarios.run(main, autostart: false, scene) }
+
+test "he answers each line as it arrives" with scenarios {
+  with_program(() => {
+    exam = start_command("")
+    for (line, expected) in [
+      ("", "What makes something a sandwich?"),
+      ("edible\n", "Is a bowl of soup a sandwich? [It is edible and is hot."),
+      ("no\n", "It will have to be amended."),
+      ("yes\n", "You have ruled already."),
+      ("position\n", "* A bowl of soup is not a sandwich."),
+    ] {
+      exam.type_text(line)
+      expect becomes_true(1s, () => unwrapped(exam.stdout()).contains(expected))
+    }
+
+    exam.type_text("quit\n")
+    expect exam.wait_for_exit(1s) == 0
+  })
+}
+
+test "a line that he can't use is explained, and the exam goes on" with scenarios {
+  with_program(() => {
+    output = sit("", concat(["yes\nmustard\n\u{1b}x\n", [u8(255)], "\nbread\nreverse\nhelp"]))
+    expect output.contains("He doesn't know the word \"mustard\".")
+    expect not output.contains("\u{1b}")
+    expect output.contains("So a thing is a sandwich when it has bread.")
+    expect output.contains("No ruling of yours is under discussion.")
+    expect output.contains("features: list")
+  })
+}
+
+test "an unknown topic is refused" with scenarios {
+  with_program(() => { expect run_command("justice").exit_code == 2 })
+}
