@@ -66,10 +66,9 @@ pub fn out_of_turn(statement: Statement) -> Text {
 pub fn position(topic: Topic, begun: Exam?) -> Text {
   exam = begun else return "You have no position yet."
   var lines: List<Text> = ["{capitalized(thesis(topic, exam.position.definition))}."]
-  for example in exam.cabinet {
-    counts = exam.position.ruling(example) else continue
-    ruling = capitalized(verdict(topic, example, counts))
-    lines.push("* {ruling}. It {facts(example, example.features)}.")
+  for ruling in exam.position.rulings_on(exam.cabinet) {
+    ruled = capitalized(verdict(topic, ruling.example, ruling.counts))
+    lines.push("* {ruled}. It {facts(ruling.example, ruling.example.features)}.")
   }
 
   lines.join("\n")

@@ -15,6 +15,11 @@ pub fn capitalized(text: Str) -> Text {
   first.upper_ascii() + text[first.size..]
 }
 
+pub fn sentence(line: Str) -> Text {
+  text = capitalized(line.words().list().join(" "))
+  if text.ends_with(".") or text.ends_with("!") { text } else { "{text}." }
+}
+
 // Gives "a taco is not a sandwich".
 pub fn verdict(topic: Topic, example: Example, counts: Bool) -> Text {
   "{example.name} {if counts { "is" } else { "is not" }} a {topic.name}"
@@ -32,4 +37,5 @@ pub fn facts(example: Example, about: [Feature]) -> Text {
 
 expect listed(["a"]) == "a"
 expect listed(["a", "b", "c"]) == "a, b and c"
+expect sentence(" hot\tbread ") == "Hot bread."
 expect capitalized("an Oreo") == "An Oreo"

@@ -40,6 +40,8 @@ const on_absurdity: List<Text> = [
   "It is a heavy price, but I see that you mean to pay it.",
 ]
 
+pub const on_silence = "No definition at all. It is the one position that I have never refuted."
+
 // He varies his words by the length of the record, so the same exam always reads the same.
 fn vary(choices: [Text], exam: Exam) -> Text { choices[exam.moves.size % choices.size] }
 

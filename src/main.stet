@@ -26,5 +26,6 @@ fn main() -> u8 {
     show(session.respond(line.utf8_lossy()))
   }
 
+  show(session.transcript())
   0
 }

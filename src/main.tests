@@ -41,6 +41,21 @@ test "a line that he can't use is explained, and the exam goes on" with scenario
   })
 }
 
+test "however the student leaves, the dialogue is printed without the asides" with scenarios {
+  with_program(() => {
+    output = sit("", "edible\nmustard\nn\n" + each("", "quit\nbread\n"))
+    (_, some(dialogue)) = output.cut_text("ON THE SANDWICH: A DIALOGUE") else panic("no dialogue")
+    expect dialogue.contains("something a sandwich? STUDENT: Edible. EXAMINER: So a thing is")
+    expect dialogue.contains("Is a bowl of soup a sandwich? STUDENT: No. EXAMINER:")
+    expect dialogue.count("STUDENT:") == 2 and not dialogue.contains("[")
+    expect dialogue.ends_with("The definition has still to deal with a bowl of soup.")
+  })
+}
+
+test "a student who says nothing is given no position" with scenarios {
+  with_program(() => { expect sit("", "").ends_with("that I have never refuted.") })
+}
+
 test "an unknown topic is refused" with scenarios {
   with_program(() => { expect run_command("justice").exit_code == 2 })
 }

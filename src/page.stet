@@ -1,27 +1,29 @@
 // Lays out speeches as in a printed play.
 import unicode/wrapping
 
-// An aside helps the player, and is no part of the dialogue.
-pub type Passage = examiner(Text) | aside(Text)
+pub type Passage =
+  | examiner(Text)
+  | student(Text)
+  | aside(Text)  // This helps the player, and is no part of the dialogue.
+  | heading(Text)
+  | narration(Text)
 
-const margin = 10
-const text_width = 68.0
+const page_width = 78
 
 // Ends with a newline, so that printing it leaves a blank line.
 pub fn Passage.layout(self) -> Text {
   match self {
-    :examiner(text) => hanging("EXAMINER:", text)
-    :aside(text) => hanging("", "[{text}]")
+    :examiner(text) => hanging("EXAMINER: ", text)
+    :student(text) => hanging("STUDENT:  ", text)
+    :aside(text) => hanging("          ", "[{text}]")
+    :heading(text) => "{text}\n{"-".repeat(text.size)}\n"
+    :narration(text) => hanging("", text)
   }
 }
 
 fn hanging(label: Str, text: Str) -> Text {
-  var page = ""
-  for at, row in wrapping.at_spaces(text, text_width, word => F64(word.char_count())) {
-    page.add("{(if at == 0 { label } else { "" }).pad_end(margin)}{row}\n")
-  }
-
-  page
+  rows = wrapping.at_spaces(text, F64(page_width - label.size), word => F64(word.char_count()))
+  "{label}{rows.join("\n" + " ".repeat(label.size))}\n"
 }
 
 expect Passage.examiner("So.\nWell?").layout() == "EXAMINER: So.\n          Well?\n"

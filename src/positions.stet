@@ -11,6 +11,17 @@ pub fn Position.admits(self, example: Example) -> Bool { @definition.admits(exam
 
 pub fn Position.ruling(self, example: Example) -> Bool? { @rulings.get(example.name) }
 
+pub data Ruling { example: Example, counts: Bool }
+
+pub fn Position.rulings_on(self, cabinet: [Example]) -> List<Ruling> {
+  claim every ruling in result { @rulings.get(ruling.example.name) == ruling.counts }
+  claim every example in cabinet {
+    if @rulings.get(example.name) is some(counts) { result.has(Ruling { example, counts }) }
+  }
+
+  cabinet.filter_map(example => Ruling { example, counts: try @ruling(example) })
+}
+
 // The definition goes against the student's own ruling.
 pub spec fn contradicts(position: Position, example: Example) -> Bool {
   position.rulings.get(example.name) is some(ruled)

@@ -1,6 +1,8 @@
 // One sitting of the exam: lines go in, and passages come out.
 import ./asides
 import ./cabinets
+import ./closing
+import ./english
 import ./examiner
 import ./exams { Exam, Statement }
 import ./features { Topic }
@@ -10,10 +12,13 @@ import ./page { Passage }
 pub type Session {
   topic: Topic,
   exam: Exam? = none,  // It starts with the first definition.
+  dialogue: List<Passage>,
   has_quit: Bool = false,
 }
 
-pub fn Session.new(topic: Topic) -> Session { Session { topic } }
+pub fn Session.new(topic: Topic) -> Session {
+  Session { topic, dialogue: [:examiner(examiner.opening(topic))] }
+}
 
 pub fn Session.opening(self) -> List<Passage> {
   [
@@ -31,7 +36,7 @@ pub fn Session.respond(edit self, line: Str) -> List<Passage> {
   match inputs.read(@topic, cabinets.of(@topic), line) {
     :blank => []
     :command(command) => @obey(command)
-    :statement(statement) => @hear(statement)
+    :statement(statement) => @hear(statement, line)
     :unclear(confusion) => [:aside(asides.explain(confusion))]
   }
 }
@@ -48,22 +53,42 @@ fn Session.obey(edit self, command: Command) -> List<Passage> {
   }
 }
 
-fn Session.hear(edit self, statement: Statement) -> List<Passage> {
-  edit exam = @exam else return @begin(statement)
+fn Session.hear(edit self, statement: Statement, line: Str) -> List<Passage> {
+  edit exam = @exam else return @begin(statement, line)
   before = copy exam
   move = exam.hear(statement) else return [:aside(asides.out_of_turn(statement))]
-  with_prompt(examiner.reply(@topic, before, move, exam), exam)
+  @exchange(spoken(statement, line), examiner.reply(@topic, before, move, exam))
 }
 
-fn Session.begin(edit self, statement: Statement) -> List<Passage> {
+fn Session.begin(edit self, statement: Statement, line: Str) -> List<Passage> {
   :definition(definition) = statement else return [:aside(asides.how_to_define(@topic))]
   exam = Exam.new(cabinets.of(@topic), definition)
   @exam = exam
-  with_prompt(examiner.first_reply(@topic, exam), exam)
+  @exchange(spoken(statement, line), examiner.first_reply(@topic, exam))
 }
 
-fn with_prompt(reply: Text, exam: Exam) -> List<Passage> {
+// Adds both speeches to the dialogue, and returns what to show now.
+fn Session.exchange(edit self, speech: Text, reply: Text) -> List<Passage> {
+  @dialogue.push(:student(speech))
+  @dialogue.push(:examiner(reply))
+
   var passages: List<Passage> = [:examiner(reply)]
-  if asides.prompt(exam) is some(prompt) { passages.push(:aside(prompt)) }
+  if @exam is some(exam) and asides.prompt(exam) is some(prompt) { passages.push(:aside(prompt)) }
   passages
+}
+
+// The student's own words, tidied for print.
+fn spoken(statement: Statement, line: Str) -> Text {
+  match statement {
+    :answer(counts) => if counts { "Yes." } else { "No." }
+    :reversal => "I reverse my ruling."
+    :definition(_) | :ruling(_, _) => english.sentence(line)
+  }
+}
+
+// The printed dialogue, which ends with the student's position.
+pub fn Session.transcript(self) -> List<Passage> {
+  exam = @exam else return [:examiner(examiner.on_silence)]
+  title = Passage.heading("ON THE {@topic.name.upper_ascii()}: A DIALOGUE")
+  [title] + @dialogue + closing.final_position(@topic, exam)
 }
