@@ -61,7 +61,7 @@ pub fn reply(topic: Topic, before: Exam, move: Move, exam: Exam) -> Text {
     :rule(example, counts) => on_ruling(topic, before, example, counts)
   }
 
-  "{reaction}\n{challenge(topic, exam, before.objection())}"
+  "{reaction}\n{challenge(topic, exam, before)}"
 }
 
 fn on_definition(topic: Topic, before: Exam, definition: Definition) -> Text {
@@ -85,7 +85,7 @@ fn on_ruling(topic: Topic, before: Exam, example: Example, counts: Bool) -> Text
   "{capitalized(ruling)}. {vary(remarks, before)}"
 }
 
-fn challenge(topic: Topic, exam: Exam, last_raised: Example?) -> Text {
+fn challenge(topic: Topic, exam: Exam, before: Exam?) -> Text {
   raised = exam.objection()
     else return "Then what about... no. Or... no. Your definition fits every ruling that you have given,"
       + " and every other example in my cabinet. I have nothing left."
@@ -101,13 +101,28 @@ fn challenge(topic: Topic, exam: Exam, last_raised: Example?) -> Text {
       + " {complaint}. I ask again: is {question}"
   }
 
-  introduction = if last_raised == raised {
+  introduction = if before is some(earlier) and earlier.objection() == raised {
     "That does not dispose of {raised.name}."
   } else {
     "{vary(introductions, exam)} {raised.name}. {raised.description}"
   }
 
-  "{introduction} Your definition {complaint}. Is {question}"
+  "{introduction} Your definition {complaint}.{reminders(topic, exam, before, raised)} Is {question}"
+}
+
+// What he can bring up from earlier in the exam. Each sentence starts with a space.
+fn reminders(topic: Topic, exam: Exam, before: Exam?, raised: Example) -> Text {
+  var text = ""
+  if before is some(earlier) and earlier.position.admits(raised) != exam.position.admits(raised) {
+    text.add(" Your last one did not.")
+  }
+
+  if exam.position.precedent(exam.cabinet, raised) is some(cited) {
+    text.add(" Yet you ruled that {verdict(topic, cited.example, cited.counts)}, and this differs")
+    text.add(" only in that it {facts(raised, raised.differences(cited.example))}.")
+  }
+
+  text
 }
 
 // Gives "excludes it, since it has no bread".

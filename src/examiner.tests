@@ -48,3 +48,17 @@ test "he accepts a bitten bullet, and admits when he has nothing left" {
   expect arguable.starts_with("A taco is a sandwich. A professorship")
   expect arguable.ends_with("I have nothing left.")
 }
+
+test "he uses a ruling as a precedent for a lookalike" {
+  var exam = Exam.new([named("a meatball sub"), named("a hot dog")], defined("not cheese"))
+  expect say(edit exam, :answer(false)).ends_with(
+    "Yet you ruled that a meatball sub is not a sandwich, and this differs only in that it has no"
+      + " cheese. Is a hot dog a sandwich?"
+  )
+}
+
+test "he notices an amendment that makes things worse" {
+  var exam = begin("bread")
+  expect say(edit exam, :definition(defined("filling"))).contains("Your last one did not.")
+  expect not say(edit exam, :answer(true)).contains("Your last one did not.")
+}

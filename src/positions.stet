@@ -69,3 +69,18 @@ pub fn Position.most_embarrassing(self, cabinet: [Example]) -> Example? {
 
   cabinet.filter(example => @misjudges(example)).max_by(example => @embarrassment(example))
 }
+
+// Examples that differ in more features than this don't look alike.
+const close_resemblance = 2
+
+// The student's ruling on a lookalike, which went the other way from how the definition treats the
+// raised case.
+pub fn Position.precedent(self, cabinet: [Example], raised: Example) -> Ruling? {
+  claim if result is some(cited) {
+    @rulings.get(cited.example.name) == cited.counts and cited.counts != @admits(raised)
+  }
+
+  opposed = @rulings_on(cabinet).filter(ruling => ruling.counts != @admits(raised))
+  nearest = try opposed.min_by(ruling => raised.differences(ruling.example).size)
+  if raised.differences(nearest.example).size <= close_resemblance { nearest } else { none }
+}

@@ -25,3 +25,15 @@ test "he has nothing when the cabinet fits, or is empty" {
   expect position.most_embarrassing([named("a ham sandwich"), named("an apple")]) is none
   expect position.most_embarrassing([]) is none
 }
+
+fn cited_against_taco(rulings: [(Text, Bool)]) -> Text? {
+  position = Position { definition: defined("bread"), rulings: Map.of_pairs(rulings) }
+  position.precedent(cabinets.of(:sandwich), named("a taco"))?.example.name
+}
+
+test "a precedent is the closest ruling that goes the other way" {
+  expect cited_against_taco([("a steamed pork bun", false), ("a hot dog", false)]) == "a hot dog"
+  expect cited_against_taco([("a hot dog", true)]) is none
+  expect cited_against_taco([("a mattress", false)]) is none
+  expect cited_against_taco([]) is none
+}
