@@ -11,6 +11,7 @@ pub fn features(topic: Topic) -> Text {
 
 table sample_definition(topic: Topic) -> Str {
   :sandwich => "bread and (meat or cheese) unless sweet"
+  :chair    => "legs and (wooden or padded) unless wheels"
 }
 
 pub fn how_to_define(topic: Topic) -> Text {

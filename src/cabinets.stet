@@ -1,4 +1,5 @@
 // The examiner keeps a cabinet of examples for each topic.
+import ./cabinets/chairs
 import ./cabinets/sandwiches
 import ./examples { Example }
 import ./features { Topic }
@@ -6,5 +7,6 @@ import ./features { Topic }
 pub fn of(topic: Topic) -> List<Example> {
   match topic {
     :sandwich => sandwiches.cabinet
+    :chair => chairs.cabinet
   }
 }

@@ -21,6 +21,7 @@ fn model_answer(topic: Topic) -> Text {
   match topic {
     :sandwich => "edible and bread and filling and (two pieces or bun and (cold or cheese))"
       + " unless flatbread or layered and not handheld"
+    :chair => "made for sitting, for one person, with a back, and either furniture or wheeled"
   }
 }
 

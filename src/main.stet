@@ -6,7 +6,7 @@ import ./sessions { Session }
 
 // Sit an oral exam with a philosopher.
 data Options {
-  topic: Topic = :sandwich,  // what you have to define
+  topic: Topic = :sandwich,  // what to define: sandwich (the default) or chair
 }
 
 Options is cli.Cli { topic as "TOPIC" }

@@ -56,6 +56,13 @@ test "a student who says nothing is given no position" with scenarios {
   with_program(() => { expect sit("", "").ends_with("that I have never refuted.") })
 }
 
+test "the command line chooses the topic" with scenarios {
+  topic = each(Topic.all)
+  with_program(() => {
+    expect sit(topic.name, "").contains("What makes something a {topic.name}?")
+  })
+}
+
 test "an unknown topic is refused" with scenarios {
   with_program(() => { expect run_command("justice").exit_code == 2 })
 }

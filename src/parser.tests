@@ -26,6 +26,12 @@ test "a definition may be an ordinary sentence" {
     == "is not hot and is not sweet, unless it is folded"
 }
 
+test "each topic has its own words" {
+  line = words.split("A chair is something you can sit on, with four legs")
+  expect parse(:chair, line) == :all_of([:has(:sittable), :has(:four_legs)])
+  expect parse(:chair, ["bread"]) fails Problem.unknown_word("bread")
+}
+
 test "commas make lists and groups" {
   expect read_back("bread, filling, unless hot, sweet or wrapped")
     == "has bread and has a filling, unless it is hot or is sweet or is wrapped"
