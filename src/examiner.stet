@@ -85,7 +85,7 @@ fn on_ruling(topic: Topic, before: Exam, example: Example, counts: Bool) -> Text
   "{capitalized(ruling)}. {vary(remarks, before)}"
 }
 
-fn challenge(topic: Topic, exam: Exam, before: Exam?) -> Text {
+fn challenge(topic: Topic, exam: Exam, before: read Exam?) -> Text {
   raised = exam.objection()
     else return "Then what about... no. Or... no. Your definition fits every ruling that you have given,"
       + " and every other example in my cabinet. I have nothing left."
@@ -111,7 +111,7 @@ fn challenge(topic: Topic, exam: Exam, before: Exam?) -> Text {
 }
 
 // What he can bring up from earlier in the exam. Each sentence starts with a space.
-fn reminders(topic: Topic, exam: Exam, before: Exam?, raised: Example) -> Text {
+fn reminders(topic: Topic, exam: Exam, before: read Exam?, raised: Example) -> Text {
   var text = ""
   if before is some(earlier) and earlier.position.admits(raised) != exam.position.admits(raised) {
     text.add(" Your last one did not.")
