@@ -12,6 +12,7 @@ pub fn features(topic: Topic) -> Text {
 table sample_definition(topic: Topic) -> Str {
   :sandwich => "bread and (meat or cheese) unless sweet"
   :chair    => "legs and (wooden or padded) unless wheels"
+  :pet      => "animal and (furry or named) unless it has a job"
 }
 
 pub fn how_to_define(topic: Topic) -> Text {

@@ -22,6 +22,7 @@ fn model_answer(topic: Topic) -> Text {
     :sandwich => "edible and bread and filling and (two pieces or bun and (cold or cheese))"
       + " unless flatbread or layered and not handheld"
     :chair => "made for sitting, for one person, with a back, and either furniture or wheeled"
+    :pet => "A pet is a living animal kept for company, unless it's human."
   }
 }
 

@@ -1,7 +1,7 @@
 // The familiar features that examples have, and that definitions are made of.
 
 // What an exam can be about. A case's name is the noun that has to be defined.
-pub type Topic = sandwich | chair
+pub type Topic = sandwich | chair | pet
 
 // `present` and `absent` both follow the word "it". A student names a feature by one of its
 // `synonyms` or `opposites`, which are separated by slashes.
@@ -36,6 +36,21 @@ pub table Feature | topic: Topic | present: Str | absent: Str | synonyms: Str
   wooden      | :chair    | "is wooden"            | "is not wooden"           | "wooden/wood"
   wheels      | :chair    | "has wheels"           | "has no wheels"           | "wheels/wheeled"
   living      | :chair    | "is alive"             | "is not alive"            | "alive/living"              | "inanimate"
+
+  animal      | :pet      | "is an animal"         | "is not an animal"        | "animal/creature"
+  alive       | :pet      | "is alive"             | "is not alive"            | "alive/living"              | "inanimate"
+  human       | :pet      | "is human"             | "is not human"            | "human/person"              | "nonhuman/non human"
+  owned       | :pet      | "has an owner"         | "has no owner"            | "owner/owned/own"
+  at_home     | :pet      | "is in the house"      | "is not in the house"     | "house/home/at home/indoors"
+  named       | :pet      | "has a name"           | "has no name"             | "name/named"                | "nameless"
+  fed         | :pet      | "is fed"               | "is not fed"              | "fed/feed"
+  loved       | :pet      | "is loved"             | "is not loved"            | "loved/love"                | "unloved"
+  tame        | :pet      | "is tame"              | "is not tame"             | "tame/domesticated"         | "wild"
+  furry       | :pet      | "is furry"             | "is not furry"            | "furry/fur"
+  caged       | :pet      | "is confined"          | "is not confined"         | "confined/caged/cage"
+  company     | :pet      | "is kept for company"  | "is not kept for company" | "for company/company/companion"
+  job         | :pet      | "has a job"            | "has no job"              | "job/works/working"
+  for_food    | :pet      | "is kept for food"     | "is not kept for food"    | "for food/food/livestock"
 }
 
 pub fn Topic.features(self) -> List<Feature> {

@@ -6,7 +6,7 @@ import ./sessions { Session }
 
 // Sit an oral exam with a philosopher.
 data Options {
-  topic: Topic = :sandwich,  // what to define: sandwich (the default) or chair
+  topic: Topic = :sandwich,  // what to define: sandwich (the default), chair or pet
 }
 
 Options is cli.Cli { topic as "TOPIC" }
