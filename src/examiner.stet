@@ -118,7 +118,7 @@ fn reminders(topic: Topic, exam: Exam, before: read Exam?, raised: Example) -> T
   }
 
   if exam.position.precedent(exam.cabinet, raised) is some(cited) {
-    text.add(" Yet you ruled that {verdict(topic, cited.example, cited.counts)}, and this differs")
+    text.add(" And you ruled that {verdict(topic, cited.example, cited.counts)}, and this differs")
     text.add(" only in that it {facts(raised, raised.differences(cited.example))}.")
   }
 

@@ -52,7 +52,7 @@ test "he accepts a bitten bullet, and admits when he has nothing left" {
 test "he uses a ruling as a precedent for a lookalike" {
   var exam = Exam.new([named("a meatball sub"), named("a hot dog")], defined("not cheese"))
   expect say(edit exam, :answer(false)).ends_with(
-    "Yet you ruled that a meatball sub is not a sandwich, and this differs only in that it has no"
+    "And you ruled that a meatball sub is not a sandwich, and this differs only in that it has no"
       + " cheese. Is a hot dog a sandwich?"
   )
 }

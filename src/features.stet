@@ -24,7 +24,7 @@ pub table Feature | topic: Topic | present: Str | absent: Str | synonyms: Str
   cheese      | :sandwich | "has cheese"           | "has no cheese"           | "cheese"
 
   sittable    | :chair    | "can be sat on"        | "cannot be sat on"        | "sat on/sit on/sittable/seat"
-  for_sitting | :chair    | "is made for sitting"  | "is not made for sitting" | "for sitting/for sitting on"
+  for_sitting | :chair    | "is made for sitting"  | "is not made for sitting" | "for sitting/designed for sitting/made to sit on/made to be sat on"
   seats_one   | :chair    | "is for one person"    | "is not for one person"   | "for one/for one person/one person/seats one"
   legs        | :chair    | "has legs"             | "has no legs"             | "legs"                      | "legless"
   four_legs   | :chair    | "has four legs"        | "lacks four legs"         | "four legs/4 legs/four legged"

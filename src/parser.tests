@@ -29,6 +29,10 @@ test "a definition may be an ordinary sentence" {
 test "each topic has its own words" {
   line = words.split("A chair is something you can sit on, with four legs")
   expect parse(:chair, line) == :all_of([:has(:sittable), :has(:four_legs)])
+  expect parse(:chair, words.split("designed for sitting on by one person"))
+    == :all_of([:has(:for_sitting), :has(:seats_one)])
+  expect parse(:chair, words.split("something to sit on")) == :has(:sittable)
+  expect parse(:chair, words.split("made to be sat on")) == :has(:for_sitting)
   expect parse(:chair, ["bread"]) fails Problem.unknown_word("bread")
 }
 

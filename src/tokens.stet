@@ -20,7 +20,8 @@ type Phrase { words: List<Text>, tokens: List<Token> }
 
 // Words that can be left out without changing what a definition admits.
 const padding = "a/an/the/some/any/it/its/is/are/be/has/have/having/does/do/can/must/that/which"
-  + "/such/you/something/anything/thing/made/of/from/in/contains/containing/kept/lives in/lives at"
+  + "/such/you/something/anything/thing/made/of/from/in/contains/containing"
+  + "/to/by/on/kept/lives in/lives at"
 
 const exceptions = "unless/except/except if/except when/but not if/but not when"
 
