@@ -23,6 +23,7 @@ pub fn how_to_define(topic: Topic) -> Text {
 pub fn help(topic: Topic) -> Text {
   [
     "A definition replaces your last one, as in:\n{sample_definition(topic)}",
+    "and ..., or ..., unless ...: add to your definition.",
     "yes, no: rule on the case that he has asked about.",
     "NAME is (or is not) a {topic.name}: rule on any case by name.",
     "reverse: turn the ruling under discussion into its opposite.",
@@ -36,7 +37,7 @@ pub fn help(topic: Topic) -> Text {
 pub fn prompt(exam: Exam) -> Text? {
   raised = try exam.objection()
   choices = if exam.question() is none {
-    "Type a new definition, or type reverse to change your ruling."
+    "Type a new definition, add to it (and ..., or ..., unless ...), or type reverse."
   } else {
     "Type yes, no, or a new definition."
   }
@@ -50,7 +51,8 @@ pub fn explain(confusion: Confusion) -> Text {
     :unknown_example => "He has no example by that name. Call it exactly what he called it."
     :bad_definition(:unknown_word(word)) =>
       "He doesn't know the word \"{printf.replace_control_chars(word)}\". Type features for a list."
-    :bad_definition(:missing_feature) => "A feature is missing. Type the whole definition, with one on each side of and, or and unless."
+    :bad_definition(:missing_feature) =>
+      "A feature is missing from that definition. Type features for a list."
     :bad_definition(:unmatched_bracket) => "One of those brackets has no partner."
     :bad_definition(:too_deep) => "That is nested too deeply, even for a philosopher."
   }
@@ -60,7 +62,7 @@ pub fn out_of_turn(statement: Statement) -> Text {
   if statement is :reversal {
     "No ruling of yours is under discussion."
   } else {
-    "You have ruled already. Type a new definition, or type reverse."
+    "You have ruled already. Amend your definition, or type reverse to change your ruling."
   }
 }
 

@@ -19,6 +19,31 @@ pub fn Definition.admits(self, thing: [Feature]) -> Bool {
   }
 }
 
+// These two join parts, and drop any grouping that makes no difference.
+pub fn conjunction(parts: [Definition]) -> Definition {
+  if parts is [only] { return only }
+  :all_of(parts.flat_map(part => if part is :all_of(inner) { inner } else { [part] }))
+}
+
+pub fn disjunction(parts: [Definition]) -> Definition {
+  if parts is [only] { return only }
+  :any_of(parts.flat_map(part => if part is :any_of(inner) { inner } else { [part] }))
+}
+
+// What a clause that starts with "and", "or" or "unless" adds to the whole of a definition.
+pub type Addition = condition | alternative | exception
+
+// An "unless" is kept at the end where it can be, so that brackets don't pile up.
+pub fn Definition.extended(self, addition: Addition, clause: Definition) -> Definition {
+  match (addition, self) {
+    (:condition, :unless(rule, exception)) => :unless(conjunction([rule, clause]), exception)
+    (:condition, _) => conjunction([self, clause])
+    (:alternative, _) => disjunction([self, clause])
+    (:exception, :unless(rule, exception)) => :unless(rule, disjunction([exception, clause]))
+    (:exception, _) => :unless(self, clause)
+  }
+}
+
 // The features whose presence or absence settles whether the thing is admitted.
 pub fn Definition.deciding_features(self, thing: [Feature]) -> List<Feature> {
   var found = List<Feature>()

@@ -28,6 +28,20 @@ test "anything that shares the reasons shares the verdict" (
   expect definition.admits(alike) == definition.admits(thing)
 }
 
+test "an added clause applies to the whole definition" (
+  definition: Definition,
+  clause: Definition,
+  thing: List<Feature>,
+) {
+  (was_admitted, holds) = (definition.admits(thing), clause.admits(thing))
+  expect definition.extended(:condition, clause).admits(thing) == (was_admitted and holds)
+  expect definition.extended(:alternative, clause).admits(thing) == (was_admitted or holds)
+  expect definition.extended(:exception, clause).admits(thing) == (was_admitted and not holds)
+}
+
+expect savory_bread().extended(:exception, :has(:hot)).extended(:condition, :has(:edible)).wording()
+  == "has bread and (has meat or has cheese) and is edible, unless it is sweet or is hot"
+
 expect savory_bread().wording() == "has bread and (has meat or has cheese), unless it is sweet"
 expect Definition.negated(:has(:bread)).wording() == "has no bread"
 

@@ -1,11 +1,12 @@
 // The record of an exam. Only this module can change it, and only for something the student said.
-import ./definitions { Definition }
+import ./definitions { Addition, Definition }
 import ./examples { Example }
 import ./positions { Position, conflicts }
 
 // What a student can say on the record.
 pub type Statement =
   | definition(Definition)
+  | extension(Addition, clause: Definition)
   | answer(Bool)                   // yes or no
   | ruling(Example, counts: Bool)  // a whole sentence, which names its example
   | reversal
@@ -75,6 +76,8 @@ pub fn Exam.hear(edit self, statement: Statement) -> Move? {
   // What's recorded is what was said.
   claim match statement {
     :definition(definition) => result == :define(definition)
+    :extension(addition, clause) =>
+      result == :define((old @position).definition.extended(addition, clause))
     :ruling(example, counts) => result == :rule(example, counts)
     :answer(counts) => result == (old self).question().map(asked => Move.rule(asked, counts))
     :reversal => result is none
@@ -83,6 +86,7 @@ pub fn Exam.hear(edit self, statement: Statement) -> Move? {
 
   move: Move = match statement {
     :definition(definition) => :define(definition)
+    :extension(addition, clause) => :define(@position.definition.extended(addition, clause))
     :ruling(example, counts) => :rule(example, counts)
     :answer(counts) => :rule(try @question(), counts)
     :reversal => try @reversal()

@@ -56,8 +56,18 @@ pub fn read(topic: Topic, cabinet: [Example], typed: Str) -> Input {
 }
 
 fn read_definition(topic: Topic, line: [Text]) -> Input {
-  definition = parser.parse(topic, line) catch problem { return :unclear(:bad_definition(problem)) }
-  :statement(:definition(definition))
+  statement = parse_definition(topic, line) catch e { return :unclear(:bad_definition(e)) }
+  :statement(statement)
+}
+
+// A line that starts with a joining word carries on from the current definition.
+fn parse_definition(topic: Topic, line: [Text]) -> Statement {
+  match line {
+    ["and" | "but", ..] => :extension(:condition, parser.parse(topic, line[1..]))
+    ["or", ..] => :extension(:alternative, parser.parse(topic, line[1..]))
+    ["unless", ..] => :extension(:exception, parser.parse(topic, line[1..]))
+    else => :definition(parser.parse(topic, line))
+  }
 }
 
 type Verdict { subject: List<Text>, counts: Bool }

@@ -48,6 +48,13 @@ test "a definition may look like an answer or a ruling" {
   expect heard("anything sweet is not a sandwich") == :unclear(:unknown_example)
 }
 
+test "a line that starts with a joining word adds to the definition" {
+  expect heard("And it's hot") == :statement(:extension(:condition, defined("hot")))
+  expect heard("or hot") == :statement(:extension(:alternative, defined("hot")))
+  expect heard("unless hot or sweet") == :statement(:extension(:exception, defined("hot or sweet")))
+  expect heard("unless") == :unclear(:bad_definition(:missing_feature))
+}
+
 expect heard("") == :blank
 expect heard("?") == :command(:help)
 expect heard("I give up!") == :command(:quit)

@@ -52,6 +52,16 @@ test "however the student leaves, the dialogue is printed without the asides" wi
   })
 }
 
+test "an exam can be won a clause at a time, and then it ends" with scenarios {
+  with_program(() => {
+    output = sit("pet", "or furry\nanimal\nand alive\nunless human\nand for company\nfurry\n")
+    expect output.contains(
+      "After 4 attempts, the student holds that a thing is a pet when it is an animal and is alive"
+        + " and is kept for company, unless it is human. Result: passed with distinction."
+    )
+  })
+}
+
 test "a student who says nothing is given no position" with scenarios {
   with_program(() => { expect sit("", "").ends_with("that I have never refuted.") })
 }

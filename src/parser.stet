@@ -1,6 +1,6 @@
 // Reads a definition. From the loosest to the tightest, its parts are joined by "unless", ", or",
 // ", and", "or" and "and".
-import ./definitions { Definition }
+import ./definitions { Definition, conjunction, disjunction }
 import ./features { Topic }
 import ./tokens { Joint, Token }
 
@@ -58,7 +58,7 @@ fn Parser.term(edit self) -> Definition {
   if @eat(:either) {
     var parts: List<Definition> = [@term()]
     while @eat(:joint(:tight_or)) { parts.push(@term()) }
-    return joined(:tight_or, parts)
+    return disjunction(parts)
   }
 
   if @eat(:open) {
@@ -79,17 +79,12 @@ fn Parser.adjacent_features(edit self) -> Definition {
   }
 
   if parts.is_empty() { fail Problem.missing_feature }
-  joined(:tight_and, parts)
+  conjunction(parts)
 }
 
-// Joins the parts, and drops any grouping that makes no difference.
-fn joined(joint: Joint, take parts: List<Definition>) -> Definition {
-  if parts.size == 1 { return parts.remove(0) }
-
+fn joined(joint: Joint, parts: [Definition]) -> Definition {
   match joint {
-    :loose_and | :tight_and =>
-      :all_of(parts.flat_map(part => if part is :all_of(inner) { inner } else { [part] }))
-    :loose_or | :tight_or =>
-      :any_of(parts.flat_map(part => if part is :any_of(inner) { inner } else { [part] }))
+    :loose_and | :tight_and => conjunction(parts)
+    :loose_or | :tight_or => disjunction(parts)
   }
 }

@@ -82,7 +82,7 @@ fn spoken(statement: Statement, line: Str) -> Text {
   match statement {
     :answer(counts) => if counts { "Yes." } else { "No." }
     :reversal => "I reverse my ruling."
-    :definition(_) | :ruling(_, _) => english.sentence(line)
+    :definition(_) | :extension(_, _) | :ruling(_, _) => english.sentence(line)
   }
 }
 
