@@ -1,0 +1,30 @@
+#!/bin/sh
+# Sits whole exams with the built program, $PROGRAM.
+set -e
+
+expect_text() {
+  tr -s ' \n' ' ' < out | grep -qF -- "$1" || { echo "expected '$1' in:"; tail out; exit 1; }
+}
+
+# The example in README.md.
+printf '%s\n' 'four legs and a back' no 'unless it is alive' | "$PROGRAM" chair > out
+expect_text 'Is a horse a chair?'
+expect_text '* A horse is not a chair.'
+
+# A student who calls everything a sandwich wears him out.
+{ echo 'edible or inedible'; yes | head -n 100; } > in
+"$PROGRAM" < in > out
+expect_text 'I have nothing left.'
+expect_text 'passed, with 24 bullets bitten.'
+
+# A very deep definition, a very long one, and then a very long exam.
+{
+  yes '(' | head -n 100000 | tr -d '\n'
+  echo
+  yes 'bread and' | head -n 100000 | tr '\n' ' '
+  echo hot
+  yes filling | head -n 2000
+} > in
+"$PROGRAM" < in > out
+expect_text 'nested too deeply'
+expect_text 'After 2001 attempts'
