@@ -4,6 +4,7 @@ import ./english { capitalized, facts, thesis, verdict }
 import ./examples { Example }
 import ./exams { Exam, Move }
 import ./features { Topic }
+import ./positions { Position }
 
 // From this certainty up, he finds disagreement absurd and not just mistaken.
 const beyond_dispute = 5
@@ -43,7 +44,7 @@ const on_absurdity: List<Text> = [
 pub const on_silence = "No definition at all. It is the one position that I have never refuted."
 
 // He varies his words by the length of the record, so the same exam always reads the same.
-fn vary(choices: [Text], exam: Exam) -> Text { choices[exam.moves.size % choices.size] }
+fn vary(choices: [Text], moves: [Move]) -> Text { choices[moves.size % choices.size] }
 
 pub fn opening(topic: Topic) -> Text {
   "Come in, and mind the cabinet. There is only one question, and a child could answer it."
@@ -55,37 +56,38 @@ pub fn first_reply(topic: Topic, exam: Exam) -> Text {
 }
 
 // His reply to the move that took the exam from `before` to where it is now.
-pub fn reply(topic: Topic, before: Exam, move: Move, exam: Exam) -> Text {
+pub fn reply(topic: Topic, before: Position, move: Move, exam: Exam) -> Text {
+  past = exam.moves[..exam.moves.size - 1]
   reaction = match move {
-    :define(definition) => on_definition(topic, before, definition)
-    :rule(example, counts) => on_ruling(topic, before, example, counts)
+    :define(definition) => on_definition(topic, past, definition)
+    :rule(example, counts) => on_ruling(topic, before, past, example, counts)
   }
 
   "{reaction}\n{challenge(topic, exam, before)}"
 }
 
-fn on_definition(topic: Topic, before: Exam, definition: Definition) -> Text {
-  if before.moves.has(:define(definition)) {
+fn on_definition(topic: Topic, past: [Move], definition: Definition) -> Text {
+  if past.has(:define(definition)) {
     "You have tried that already, but as you wish: {thesis(topic, definition)}."
   } else {
-    "{vary(on_amendment, before)} Now {thesis(topic, definition)}."
+    "{vary(on_amendment, past)} Now {thesis(topic, definition)}."
   }
 }
 
-fn on_ruling(topic: Topic, before: Exam, example: Example, counts: Bool) -> Text {
+fn on_ruling(topic: Topic, before: Position, past: [Move], example: Example, counts: Bool) -> Text {
   ruling = verdict(topic, example, counts)
-  if before.position.ruling(example) is some(earlier) {
+  if before.ruling(example) is some(earlier) {
     if earlier == counts { return "So you stand by it: {ruling}." }
     return "So {ruling} after all. I shall cross out your old ruling, but legibly."
   }
 
-  if counts == example.counts { return "{vary(on_agreement, before)} {capitalized(ruling)}." }
+  if counts == example.counts { return "{vary(on_agreement, past)} {capitalized(ruling)}." }
 
   remarks = if example.certainty >= beyond_dispute { on_absurdity } else { on_dissent }
-  "{capitalized(ruling)}. {vary(remarks, before)}"
+  "{capitalized(ruling)}. {vary(remarks, past)}"
 }
 
-fn challenge(topic: Topic, exam: Exam, before: read Exam?) -> Text {
+fn challenge(topic: Topic, exam: Exam, before: read Position?) -> Text {
   raised = exam.objection()
     else return "Then what about... no. Or... no. Your definition fits every ruling that you have given,"
       + " and every other example in my cabinet. I have nothing left."
@@ -101,19 +103,19 @@ fn challenge(topic: Topic, exam: Exam, before: read Exam?) -> Text {
       + " {complaint}. I ask again: is {question}"
   }
 
-  introduction = if before is some(earlier) and earlier.objection() == raised {
+  introduction = if before is some(earlier) and earlier.most_embarrassing(exam.cabinet) == raised {
     "That does not dispose of {raised.name}."
   } else {
-    "{vary(introductions, exam)} {raised.name}. {raised.description}"
+    "{vary(introductions, exam.moves)} {raised.name}. {raised.description}"
   }
 
   "{introduction} Your definition {complaint}.{reminders(topic, exam, before, raised)} Is {question}"
 }
 
 // What he can bring up from earlier in the exam. Each sentence starts with a space.
-fn reminders(topic: Topic, exam: Exam, before: read Exam?, raised: Example) -> Text {
+fn reminders(topic: Topic, exam: Exam, before: read Position?, raised: Example) -> Text {
   var text = ""
-  if before is some(earlier) and earlier.position.admits(raised) != exam.position.admits(raised) {
+  if before is some(earlier) and earlier.admits(raised) != exam.position.admits(raised) {
     text.add(" Your last one did not.")
   }
 

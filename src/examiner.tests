@@ -6,7 +6,7 @@ fn begin(line: Str) -> Exam {
 }
 
 fn say(edit exam: Exam, statement: Statement) -> Text {
-  before = copy exam
+  before = copy exam.position
   move = exam.hear(statement) else panic("he wasn't listening")
   reply(:sandwich, before, move, exam)
 }
