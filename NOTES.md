@@ -15,3 +15,20 @@
 4. He admits that he has nothing left when my definition fits every case, and only then.
 5. My definition means what he reads back to me, and he never skips a word that he doesn't know.
 6. I can always finish: whatever I've ruled, some definition fits it.
+
+## Other rules
+- Equally embarrassing cases come in the cabinet's order, so the same lines always give the same exam.
+- From the tightest to the loosest, a definition's parts are joined by `not`, `and`, `or`, `, and`
+  (or `but`, or a full stop), `, or` and `unless`.
+- `not` and `no` stop at the next joining word, so "no meat or cheese" means "(no meat) or cheese".
+  "Without meat or cheese" and "neither meat nor cheese" exclude both.
+- A comma in a list stands for the next joining word, or for `and` if there's none.
+- Within a line, a second `unless` is an exception to the exception. A line that starts with `unless`
+  adds one more exception to the whole definition.
+- A line that nests about 100 levels deep is refused, so that it can't overflow the stack.
+- A line that he can't use changes nothing, and stays out of the dialogue. That includes a ruling
+  before the first definition, and a yes or no with anything but the verdict after it.
+- Just after a concession he wants an amendment, and doesn't take a bare yes or no as a ruling.
+- `reverse` applies to the ruling that he's holding against you, or else to one that you've just given.
+- He cites a ruling as a precedent if its example differs from the case at hand in at most two features.
+- The exam ends as soon as he has nothing left. The end of the input counts as `quit`. Nothing is saved.
