@@ -1,6 +1,8 @@
 // Holds his reading of a line against what the student meant by it.
 import ./asides
 import ./cabinets
+import ./definitions { Definition, conjunction, disjunction }
+import ./english
 import ./features { Topic }
 import ./inputs { Input }
 
@@ -14,6 +16,42 @@ fn reading(topic: Topic, line: Str) -> Text {
     else => panic("that isn't a definition")
   }
 }
+
+// The line gives this definition, and so does typing what he reads back.
+fn expect_definition(topic: Topic, line: Str, meant: Definition) {
+  expect reading(topic, line) == meant.wording()
+  expect heard(topic, line) == :statement(:definition(meant))
+  expect heard(topic, english.thesis(topic, meant)) == :statement(:definition(meant))
+}
+
+// The line means this both as a definition and as an added clause.
+fn expect_meaning(topic: Topic, line: Str, meant: Definition) {
+  expect_definition(topic, line, meant)
+  expect heard(topic, "and {line}") == :statement(:extension(:condition, meant))
+  expect heard(topic, "or {line}") == :statement(:extension(:alternative, meant))
+  expect heard(topic, "unless {line}") == :statement(:extension(:exception, meant))
+}
+
+// Some words, and what a student means by them.
+type Said { text: Text, meant: Definition }
+
+// Every way to name one of the topic's features.
+fn names(topic: Topic) -> List<Said> {
+  var all = List<Said>()
+  for feature in topic.features() {
+    all += feature.synonyms.split('/').map(text => Said { text, meant: :has(feature) })
+    all += feature.opposites.split('/').map(text => Said { text, meant: :negated(:has(feature)) })
+  }
+
+  all.filter(name => not name.text.is_empty())
+}
+
+// Leaves out the two names that can't stand just anywhere, which have tests of their own.
+fn plain_names(topic: Topic) -> List<Said> {
+  names(topic).filter(name => name.text is not "human" | "person")
+}
+
+fn pick<T: Copy>(choices: [T], draw: u8) -> T { choices[Int(draw) % choices.size] }
 
 const who_is_the_human = `Who is the human? Say "is human" or "has an owner".`
 
@@ -41,4 +79,49 @@ test "he asks about a human who could be the keeper or the pet" {
     "unless a human has it",
   )
   expect reading(:pet, line) == who_is_the_human
+}
+
+type Human = human | person
+
+test "the pet is human only where the student says that it is" (noun: Human, draw: u8) {
+  other = pick(plain_names(:pet), draw)
+  human = Definition.has(:human)
+  mentions: List<Said> = [
+    Said { text: "kept by a {noun.name}", meant: :has(:owned) },
+    Said { text: "{other.text} by a {noun.name}", meant: other.meant },
+    Said { text: noun.name, meant: human },
+    Said { text: "a {noun.name}", meant: human },
+    Said { text: "it's a {noun.name}", meant: human },
+    Said { text: "not {noun.name}", meant: :negated(human) },
+    Said { text: "it isn't a {noun.name}", meant: :negated(human) },
+  ]
+
+  for Said { text, meant } in mentions {
+    expect_meaning(:pet, text, meant)
+    expect_meaning(:pet, "{other.text}, {text}", conjunction([other.meant, meant]))
+    expect_meaning(:pet, "{other.text} ({text})", conjunction([other.meant, meant]))
+    expect_meaning(:pet, "{text} and {other.text}", conjunction([meant, other.meant]))
+    expect_meaning(:pet, "either {text} or {other.text}", disjunction([meant, other.meant]))
+    expect_meaning(:pet, "{other.text} except if {text}", :unless(other.meant, meant))
+  }
+}
+
+test "any other mention of a human is refused" (noun: Human, draw: u8) {
+  other = pick(plain_names(:pet), draw).text
+  var mentions: List<Text> = [
+    "a {noun.name} {other}",
+    "is a {noun.name} {other}",
+    "not a {noun.name} of the {other}",
+    "is a {other} {noun.name}",
+    "a {noun.name} is {other}",
+  ]
+  for word in "with/without/has/lacks/no/of/to/from/in/on/that".split('/') {
+    mentions.push("{other} {word} a {noun.name}")
+  }
+
+  for mention in mentions {
+    for opening in ["", "a pet is", "and", "or", "unless", "an animal,"] {
+      expect reading(:pet, "{opening} {mention}") == who_is_the_human
+    }
+  }
 }
