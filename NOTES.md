@@ -22,6 +22,9 @@
   (or `but`, or a full stop), `, or` and `unless`.
 - `not` and `no` stop at the next joining word, so "no meat or cheese" means "(no meat) or cheese".
   "Without meat or cheese" and "neither meat nor cheese" exclude both.
+- "Human" is a whole phrase if a denial wouldn't run on from it. It's alone at the start, or after a
+  joining word or an opening bracket, unless a verb such as "is", "has" or "must" comes next. So
+  "neither human nor wild" is read, and "no human", "must be human" and "a person has it" are refused.
 - A comma in a list stands for the next joining word, or for `and` if there's none.
 - Within a line, a second `unless` is an exception to the exception. A line that starts with `unless`
   adds one more exception to the whole definition.

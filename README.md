@@ -34,6 +34,15 @@ A sitting goes like this, with some of his lines cut:
 You may disagree with him about anything, and he'll hold you to it. To pass with distinction, fit
 his whole cabinet without overruling him. It can be done in all three.
 
+## How he reads
+English can't always settle what you meant, so he reads by fixed rules, and brackets settle any
+doubt. Your definition means what he reads back, so check it.
+
+- In the pet exam, `by a person` and `by a human` add nothing, except that `kept by` either one means
+  "has an owner". `Human` or `person` describes the thing itself only as a whole phrase, alone or
+  after `is` or `not`. He refuses any other use, such as `with a person` or `a human owner`.
+  `Non-human` can go anywhere.
+
 ## What's proved
 - The case that he picks conflicts with your definition: it goes against your ruling on that case
   or, if you've given none, against his own view.

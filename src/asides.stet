@@ -51,6 +51,7 @@ pub fn explain(confusion: Confusion) -> Text {
     :unknown_example => "He has no example by that name. Call it exactly what he called it."
     :bad_definition(:unknown_word(word)) =>
       "He doesn't know the word \"{printf.replace_control_chars(word)}\". Type features for a list."
+    :bad_definition(:unclear_human) => `Who is the human? Say "is human" or "has an owner".`
     :bad_definition(:missing_feature) =>
       "A feature is missing from that definition. Type features for a list."
     :bad_definition(:unmatched_bracket) => "One of those brackets has no partner."

@@ -40,7 +40,7 @@ pub table Feature | topic: Topic | present: Str | absent: Str | synonyms: Str
   animal      | :pet      | "is an animal"         | "is not an animal"        | "animal/creature"
   alive       | :pet      | "is alive"             | "is not alive"            | "alive/living"              | "inanimate"
   human       | :pet      | "is human"             | "is not human"            | "human/person"              | "nonhuman/non human"
-  owned       | :pet      | "has an owner"         | "has no owner"            | "owner/owned/own"
+  owned       | :pet      | "has an owner"         | "has no owner"            | "owner/owned/own/kept by a person/kept by a human"
   at_home     | :pet      | "is in the house"      | "is not in the house"     | "house/home/at home/indoors"
   named       | :pet      | "has a name"           | "has no name"             | "name/named"                | "nameless"
   fed         | :pet      | "is fed"               | "is not fed"              | "fed/feed"

@@ -93,6 +93,4 @@ fn drop_last(edit line: List<Text>, word: Str) -> Bool {
   true
 }
 
-fn without_articles(line: [Text]) -> List<Text> {
-  line.filter(word => word is not "a" | "an" | "the")
-}
+fn without_articles(line: [Text]) -> List<Text> { line.filter(word => not words.is_article(word)) }

@@ -2,24 +2,32 @@
 // ", and", "or" and "and".
 import ./definitions { Definition, conjunction, disjunction }
 import ./features { Topic }
-import ./tokens { Joint, Token }
+import ./phrasing
+import ./tokens { Joint, Kind, Token }
 
-pub type Problem = unknown_word(Text) | missing_feature | unmatched_bracket | too_deep
+pub type Problem =
+  | unknown_word(Text)
+  | unclear_human
+  | missing_feature
+  | unmatched_bracket
+  | too_deep
 
 type Parser { tokens: List<Token>, at: Size = 0 }
 
 pub fn parse(topic: Topic, line: [Text]) -> Definition {
   found = tokens.read(topic, line) catch e { fail Problem.unknown_word(e.word) }
+  if phrasing.has_unclear_human(found) { fail Problem.unclear_human }
+
   var parser = Parser { tokens: found }
   definition = parser.definition() catch TooDeep(_) { fail Problem.too_deep }
   if parser.peek() is not none { fail Problem.unmatched_bracket }
   definition
 }
 
-fn Parser.peek(self) -> Token? { @tokens.get(@at) }
+fn Parser.peek(self) -> Kind? { @tokens.get(@at)?.kind }
 
-fn Parser.eat(edit self, token: Token) -> Bool {
-  if @peek() != token { return false }
+fn Parser.eat(edit self, kind: Kind) -> Bool {
+  if @peek() != kind { return false }
   @at += 1
   true
 }

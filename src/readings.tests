@@ -35,6 +35,11 @@ fn expect_meaning(topic: Topic, line: Str, meant: Definition) {
 // Some words, and what a student means by them.
 type Said { text: Text, meant: Definition }
 
+// Whether these words start a new phrase, even straight after a feature.
+fn Said.starts_phrase(self) -> Bool {
+  @text.words().first() is some("between" | "for" | "at" | "made" | "designed" | "kept")
+}
+
 // Every way to name one of the topic's features.
 fn names(topic: Topic) -> List<Said> {
   var all = List<Said>()
@@ -106,14 +111,20 @@ test "the pet is human only where the student says that it is" (noun: Human, dra
   }
 }
 
+test "a new phrase may follow a human" (noun: Human) {
+  for next in names(:pet).filter(name => name.starts_phrase()) {
+    expect_meaning(:pet, "is a {noun.name} {next.text}", conjunction([:has(:human), next.meant]))
+  }
+}
+
 test "any other mention of a human is refused" (noun: Human, draw: u8) {
-  other = pick(plain_names(:pet), draw).text
+  other = pick(plain_names(:pet).filter(name => not name.starts_phrase()), draw).text
   var mentions: List<Text> = [
     "a {noun.name} {other}",
     "is a {noun.name} {other}",
     "not a {noun.name} of the {other}",
     "is a {other} {noun.name}",
-    "a {noun.name} is {other}",
+    "tame and a {noun.name} is {other}",
   ]
   for word in "with/without/has/lacks/no/of/to/from/in/on/that".split('/') {
     mentions.push("{other} {word} a {noun.name}")

@@ -1,7 +1,14 @@
 // Finds the features and the joining words in a typed definition.
 import ./features { Feature, Topic }
 
-pub type Token =
+pub data Token {
+  kind: Kind,
+  padding: [Text],  // the words just before it that were left out
+  words: [Text],    // as they were typed
+  rest: [Text],     // the rest of the line
+}
+
+pub type Kind =
   | feature(Feature, is_present: Bool)
   | joint(Joint)
   | negation
@@ -16,7 +23,7 @@ pub type Joint = loose_or | loose_and | tight_or | tight_and
 
 pub data UnknownWord { word: Text }
 
-type Phrase { words: List<Text>, tokens: List<Token> }
+type Phrase { words: List<Text>, kinds: List<Kind> }
 
 // Words that can be left out without changing what a definition admits.
 const padding = "a/an/the/some/any/it/its/is/are/be/has/have/having/does/do/can/must/that/which"
@@ -25,18 +32,19 @@ const padding = "a/an/the/some/any/it/its/is/are/be/has/have/having/does/do/can/
 
 const exceptions = "unless/except/except if/except when/but not if/but not when"
 
-fn phrases(spellings: Str, tokens: [Token]) -> List<Phrase> {
+fn phrases(spellings: Str, kinds: [Kind]) -> List<Phrase> {
   spellings.split('/')
     .filter(spelling => not spelling.is_empty())
-    .map(spelling => Phrase { words: spelling.words().map(word => "{word}"), tokens })
+    .map(spelling => Phrase { words: spelling.words().map(word => "{word}"), kinds })
 }
 
-fn after_pause(spellings: Str, tokens: [Token]) -> List<Phrase> {
-  spellings.split('/').list().flat_map(spelling => phrases(", {spelling}/; {spelling}", tokens))
+fn after_pause(spellings: Str, kinds: [Kind]) -> List<Phrase> {
+  spellings.split('/').list().flat_map(spelling => phrases(", {spelling}/; {spelling}", kinds))
 }
 
 fn vocabulary(topic: Topic) -> List<Phrase> {
   var known = phrases(padding, [])
+  if topic is :pet { known += phrases("by a person/by a human", []) }
   known += phrases("and/&", [:joint(:tight_and)])
   known += phrases("or", [:joint(:tight_or)])
   known += phrases(";/but", [:joint(:loose_and)]) + after_pause("and/but", [:joint(:loose_and)])
@@ -72,8 +80,8 @@ fn without_preamble(topic: Topic, line: [Text]) -> [Text] {
 fn resolve_commas(edit tokens: List<Token>) {
   var next = Joint.tight_and, outer = List<Joint>()
   for at in reverse 0..tokens.size {
-    match tokens[at] {
-      :comma => tokens[at] = :joint(next)
+    match tokens[at].kind {
+      :comma => tokens[at].kind = :joint(next)
       :joint(joint) => next = joint
       :either | :unless => next = :tight_and
       :close => outer.push(replace(edit next, :tight_and))
@@ -86,12 +94,17 @@ fn resolve_commas(edit tokens: List<Token>) {
 
 pub fn read(topic: Topic, line: [Text]) -> List<Token> {
   known = vocabulary(topic)
-  var tokens = List<Token>(), rest = without_preamble(topic, line)
+  var tokens = List<Token>(), rest = without_preamble(topic, line), after_token = rest
   while not rest.is_empty() {
     matches = known.filter(phrase => rest.first_items(phrase.words.size) == phrase.words)
     longest = matches.max_by(phrase => phrase.words.size) else fail UnknownWord { word: rest[0] }
-    tokens.extend(longest.tokens)
-    rest = rest[longest.words.size..]
+    skipped = after_token[..after_token.size - rest.size]
+    words = rest[..longest.words.size]
+    rest = rest[words.size..]
+    for kind in longest.kinds {
+      tokens.push(Token { kind, padding: skipped, words, rest })
+      after_token = rest
+    }
   }
 
   resolve_commas(edit tokens)

@@ -29,6 +29,8 @@ pub fn split(line: Str) -> List<Text> {
   words
 }
 
+pub fn is_article(word: Str) -> Bool { word is "a" | "an" | "the" }
+
 expect split("It's HOT; (open-faced)...") == ["it", "is", "hot", ";", "(", "open", "faced", ")"]
 expect split("isn’t it?") == ["is", "not", "it", "?"]
 expect split(" \t. ").is_empty()

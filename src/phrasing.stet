@@ -1,0 +1,39 @@
+// The fixed rules that settle a line's meaning by the words around its features.
+import ./tokens { Token }
+import ./words { is_article }
+
+// Whether this is a feature that would carry on the phrase of a feature just before it, as the last
+// ones in "sweet filling" and "two slices of bread" do.
+fn continues_phrase(token: Token) -> Bool {
+  token.kind is :feature(_, _)
+    and token.padding.all(word => is_article(word) or word == "of")
+    and token.words is not ["between" | "for" | "at" | "made" | "designed" | "kept", ..]
+}
+
+// Whether the line mentions a human who might not be the thing that's being defined.
+pub fn has_unclear_human(line: [Token]) -> Bool {
+  for at, token in line {
+    if token.kind is :feature(:human, true) and not describes_thing(line, at) { return true }
+  }
+
+  false
+}
+
+// Whether this feature is a whole phrase, alone or after "is" or "not".
+fn describes_thing(line: [Token], at: Size) -> Bool {
+  if line.get(at + 1) is some(next) and continues_phrase(next) { return false }
+
+  if line[at].padding.last_where(word => not is_article(word)) is some(word) { return word == "is" }
+  if line.get(at - 1) is some(previous) {
+    if previous.words is ["not"] { return true }
+    if not is_joining(previous) { return false }
+  }
+
+  // The subject of a verb isn't alone, as in "unless a person has it".
+  line[at].rest is not ["is" | "are" | "has" | "have" | "does" | "do" | "can" | "must", ..]
+}
+
+fn is_joining(token: Token) -> Bool {
+  token.kind is :joint(_) | :unless | :open
+    or token.words.last() is some("either" | "neither" | "nor")
+}
