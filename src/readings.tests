@@ -136,3 +136,25 @@ test "any other mention of a human is refused" (noun: Human, draw: u8) {
     }
   }
 }
+
+test "a denial doesn't swallow the rest of the sentence" {
+  expect reading(:sandwich, "a filling that is not sweet between two slices of bread")
+    == "has a filling and is not sweet and has two outer pieces and has bread"
+  expect reading(:sandwich, "bread without meat that is hot")
+    == "has bread and has no meat and is hot"
+  expect reading(:chair, "a seat with no arms for one person")
+    == "can be sat on and has no arms and is for one person"
+  expect reading(:chair, "something that is not alive that you can sit on")
+    == "is not alive and can be sat on"
+  expect reading(:chair, "and not padded that has a back") == "is not padded and has a back"
+  expect reading(:pet, "a living animal that is not human kept for company")
+    == "is alive and is an animal and is not human and is kept for company"
+  expect reading(:pet, "not furry kept by a person") == "is not furry and has an owner"
+}
+
+test "a denial covers a whole phrase" {
+  expect reading(:sandwich, "bread and no sweet filling")
+    == "has bread and is not such that (it is sweet and has a filling)"
+  expect reading(:sandwich, "edible and not {each("", "between")} two slices of bread")
+    == "is edible and is not such that (it has two outer pieces and has bread)"
+}
