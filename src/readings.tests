@@ -157,4 +157,79 @@ test "a denial covers a whole phrase" {
     == "has bread and is not such that (it is sweet and has a filling)"
   expect reading(:sandwich, "edible and not {each("", "between")} two slices of bread")
     == "is edible and is not such that (it has two outer pieces and has bread)"
+  expect reading(:sandwich, "not (meat that is hot)") == "is not such that (it has meat and is hot)"
+}
+
+type Denial = no | lacking | neither | without | is_not
+
+table Tie | text: Str {
+  beside  | ""
+  article | "a"
+  of      | "of"
+  of_the  | "of the"
+}
+
+// Some features that are side by side or tied by "of".
+type Phrase { first: u8, others: List<(Tie, u8)> }
+
+fn Phrase.said(self, topic: Topic) -> Said {
+  first = pick(plain_names(topic), @first)
+  followers = plain_names(topic).filter(name => not name.starts_phrase())
+  var text = copy first.text, parts: List<Definition> = [first.meant]
+  for (tie, draw) in @others {
+    next = pick(followers, draw)
+    text += " {tie.text} {next.text}"
+    parts.push_unique(next.meant)
+  }
+
+  Said { text, meant: conjunction(parts) }
+}
+
+// Ways to go on to another feature that end a denial.
+fn new_phrases(topic: Topic, draw: u8) -> List<Said> {
+  next = pick(plain_names(topic), draw)
+  names(topic).filter(name => name.starts_phrase())
+    + "that/which is/kept/in/on the/having/to/from/by/some/made of/of any".split('/')
+      .map(words => Said { text: "{words} {next.text}", meant: next.meant })
+}
+
+test "a denial covers just its own phrase" (
+  topic: Topic,
+  denial: Denial,
+  phrase: Phrase,
+  draw: u8,
+) {
+  denied = phrase.said(topic)
+  for next in new_phrases(topic, draw) {
+    line = "{denial.name.replace("_", " ")} {denied.text} {next.text}"
+    expect_meaning(topic, line, :all_of([:negated(denied.meant), next.meant]))
+  }
+}
+
+test "alternatives and brackets are denied whole" (
+  topic: Topic,
+  phrases: [Phrase; 2],
+  draws: [u8; 2],
+) {
+  (first, second) = (phrases[0].said(topic), phrases[1].said(topic))
+  next = pick(new_phrases(topic, draws[0]), draws[1])
+  expect_meaning(topic, "without {first.text} or {second.text} {next.text}", :all_of([
+    :negated(:any_of([first.meant, second.meant])),
+    next.meant,
+  ]))
+  expect_meaning(topic, "not (no {first.text} {next.text}) {second.text}", conjunction([
+    :negated(:all_of([:negated(first.meant), next.meant])),
+    second.meant,
+  ]))
+}
+
+test "the end of a denial doesn't part either from its or" (topic: Topic, draws: [u8; 5]) {
+  known = plain_names(topic)
+  (head, denied, other) = (pick(known, draws[0]), pick(known, draws[1]), pick(known, draws[2]))
+  next = pick(new_phrases(topic, draws[3]), draws[4])
+  expect_meaning(
+    topic,
+    "{head.text} and either not {denied.text} {next.text} or {other.text}",
+    :all_of([head.meant, :any_of([:all_of([:negated(denied.meant), next.meant]), other.meant])]),
+  )
 }
