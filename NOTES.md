@@ -6,6 +6,9 @@
 - **What does "A unless B" mean when B holds?** That the thing is excluded: it's "A and not B", and
   not the logician's "A or B".
 - **Does amending a definition concede the case that prompted it?** No. Only a ruling does.
+- **Where does an "or" belong once a denial has stopped?** Where it would if "and" had been typed at
+  the stop. So "bread without meat that is hot or cheese" is "(bread, no meat and hot) or cheese", and
+  "with no meat" goes the same way. But "either" always keeps its "or".
 
 ## Rules that must always hold
 1. Every case that he raises really conflicts with my definition: it goes against my own ruling on
@@ -20,7 +23,7 @@
 - Equally embarrassing cases come in the cabinet's order, so the same lines always give the same exam.
 - From the tightest to the loosest, a definition's parts are joined by `not`, `and`, `or`, `, and`
   (or `but`, or a full stop), `, or` and `unless`.
-- `not` and `no` stop at the next joining word, so "no meat or cheese" means "(no meat) or cheese".
+- A joining word stops a denial too, so "no meat or cheese" means "(no meat) or cheese".
   "Without meat or cheese" and "neither meat nor cheese" exclude both.
 - "Human" is a whole phrase if a denial wouldn't run on from it. It's alone at the start, or after a
   joining word or an opening bracket, unless a verb such as "is", "has" or "must" comes next. So

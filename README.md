@@ -42,6 +42,10 @@ doubt. Your definition means what he reads back, so check it.
   "has an owner". `Human` or `person` describes the thing itself only as a whole phrase, alone or
   after `is` or `not`. He refuses any other use, such as `with a person` or `a human owner`.
   `Non-human` can go anywhere.
+- A denial covers the next feature, and those that are directly beside it or tied to it by `of`, as
+  in `not two slices of bread`. Articles don't count. It stops at any other word, and before a
+  feature that starts with `between`, `for`, `at`, `made` or `designed`. What follows is one more
+  condition. A denied bracket, and the alternatives after `without`, are denied whole.
 
 ## What's proved
 - The case that he picks conflicts with your definition: it goes against your ruling on that case

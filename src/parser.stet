@@ -26,6 +26,13 @@ pub fn parse(topic: Topic, line: [Text]) -> Definition {
 
 fn Parser.peek(self) -> Kind? { @tokens.get(@at)?.kind }
 
+fn Parser.previous(self) -> Token { @tokens[@at - 1] }
+
+// A term ends at such a place only if a denial has stopped there.
+fn Parser.is_between_features(self) -> Bool {
+  @previous().kind is :feature(_, _) and @peek() is some(:feature(_, _))
+}
+
 fn Parser.eat(edit self, kind: Kind) -> Bool {
   if @peek() != kind { return false }
   @at += 1
@@ -49,7 +56,7 @@ fn Parser.series(edit self, joint: Joint) -> Definition {
       :loose_or => @series(:loose_and)
       :loose_and => @series(:tight_or)
       :tight_or => @series(:tight_and)
-      :tight_and => @term()
+      :tight_and => @term(is_denied: false)
     })
 
     // "Bread without meat" needs no "and".
@@ -58,14 +65,20 @@ fn Parser.series(edit self, joint: Joint) -> Definition {
   }
 }
 
-fn Parser.term(edit self) -> Definition {
+fn Parser.term(edit self, is_denied: Bool) -> Definition {
   max_depth 100
 
-  if @eat(:negation) { return :negated(@term()) }
+  if @eat(:negation) { return :negated(@term(is_denied: true)) }
 
   if @eat(:either) {
-    var parts: List<Definition> = [@term()]
-    while @eat(:joint(:tight_or)) { parts.push(@term()) }
+    needs_or = @previous().words is ["either"]  // "With" and "without" can do without one.
+    var first = @term(is_denied)
+    if needs_or and @is_between_features() {
+      first = conjunction([first, @adjacent_features(is_denied: false)])
+    }
+
+    var parts: List<Definition> = [first]
+    while @eat(:joint(:tight_or)) { parts.push(@term(is_denied)) }
     return disjunction(parts)
   }
 
@@ -75,13 +88,15 @@ fn Parser.term(edit self) -> Definition {
     return inner
   }
 
-  @adjacent_features()
+  @adjacent_features(is_denied)
 }
 
-// Features side by side make one term, as in "two slices of bread".
-fn Parser.adjacent_features(edit self) -> Definition {
+// Features side by side make one term, as in "two slices of bread". A denial takes only the first
+// phrase of them, which leaves the rest to be one more condition.
+fn Parser.adjacent_features(edit self, is_denied: Bool) -> Definition {
   var parts = List<Definition>()
   while @peek() is some(:feature(feature, is_present)) {
+    if is_denied and not parts.is_empty() and not phrasing.continues_phrase(@tokens[@at]) { break }
     parts.push_unique(if is_present { :has(feature) } else { :negated(:has(feature)) })
     @at += 1
   }

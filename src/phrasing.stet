@@ -4,7 +4,7 @@ import ./words { is_article }
 
 // Whether this is a feature that would carry on the phrase of a feature just before it, as the last
 // ones in "sweet filling" and "two slices of bread" do.
-fn continues_phrase(token: Token) -> Bool {
+pub fn continues_phrase(token: Token) -> Bool {
   token.kind is :feature(_, _)
     and token.padding.all(word => is_article(word) or word == "of")
     and token.words is not ["between" | "for" | "at" | "made" | "designed" | "kept", ..]
