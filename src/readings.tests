@@ -233,3 +233,34 @@ test "the end of a denial doesn't part either from its or" (topic: Topic, draws:
     :all_of([head.meant, :any_of([:all_of([:negated(denied.meant), next.meant]), other.meant])]),
   )
 }
+
+test "the meat gets the bread as well as the cheese" {
+  expect reading(:sandwich, "meat or cheese between two slices of bread")
+    == "(has meat or has cheese) and has two outer pieces and has bread"
+  expect reading(:sandwich, "meat, cheese, or a filling on bread")
+    == "(has meat or has cheese or has a filling) and has bread"
+  for line in [
+    "A sandwich is meat or cheese in a bun",
+    "Anything with meat or cheese in a bun is a sandwich",
+    "meat or cheese in (a bun)",
+  ] {
+    expect reading(:sandwich, line) == "(has meat or has cheese) and has a bun"
+  }
+}
+
+test "only a phrase straight after an opening list of single features is shared" {
+  expect reading(:sandwich, "a filling in a bun or a filling between two slices of bread")
+    == "(has a filling and has a bun) or (has a filling and has two outer pieces and has bread)"
+  for (line, first) in [
+    ("meat or cheese that is in a bun", "has meat"),
+    ("meat or cheese and in a bun", "has meat"),
+    ("meat or cheese with a bun", "has meat"),
+    ("meat or (cheese in a bun)", "has meat"),
+    ("Meat. Or cheese in a bun", "has meat"),
+    ("and meat or cheese in a bun", "has meat"),
+    ("no meat or cheese in a bun", "has no meat"),
+    ("hot meat or cheese in a bun", "(is hot and has meat)"),
+  ] {
+    expect reading(:sandwich, line) == "{first} or (has cheese and has a bun)"
+  }
+}
