@@ -264,3 +264,52 @@ test "only a phrase straight after an opening list of single features is shared"
     expect reading(:sandwich, line) == "{first} or (has cheese and has a bun)"
   }
 }
+
+table Separator | text: Str {
+  comma         | ","
+  plain_or      | " or"
+  comma_or      | ", or"
+}
+
+// A list of two or more single features.
+type Alternatives { earlier: List<(u8, Separator)>, last_two: [u8; 2] }
+
+fn Alternatives.said(self, topic: Topic, last_or: Str) -> Said {
+  known = plain_names(topic)
+  var text = "", parts = List<Definition>()
+  for (draw, separator) in @earlier {
+    item = pick(known, draw)
+    text += "{item.text}{separator.text} "
+    parts.push(item.meant)
+  }
+
+  (left, right) = (pick(known, @last_two[0]), pick(known, @last_two[1]))
+  Said {
+    text: "{text}{left.text}{last_or} a {right.text}",
+    meant: :any_of(parts + [left.meant, right.meant]),
+  }
+}
+
+test "a phrase after an opening list applies to all of it" (
+  topic: Topic,
+  alternatives: Alternatives,
+  phrase: Phrase,
+  has_comma: Bool,
+) {
+  list = alternatives.said(topic, if has_comma { ", or" } else { " or" })
+  place = phrase.said(topic)
+  var places = ["in a", "on"].map(word => Said { ..place, text: "{word} {place.text}" })
+  if topic is :sandwich {
+    places.push(Said { text: "between two slices", meant: :has(:two_pieces) })
+  }
+
+  for Said { text, meant } in places {
+    shared = conjunction([list.meant, meant])
+    for opening in ["", "either", "A {topic.name} is", "something is a {topic.name} if it has"] {
+      expect_definition(topic, "{opening} {list.text} {text}", shared)
+    }
+
+    expect_definition(topic, "{list.text}, {text}", shared)
+    expect_definition(topic, "{list.text} {text} or {place.text}", :any_of([shared, place.meant]))
+  }
+}
