@@ -9,6 +9,8 @@
 - **Where does an "or" belong once a denial has stopped?** Where it would if "and" had been typed at
   the stop. So "bread without meat that is hot or cheese" is "(bread, no meat and hot) or cheese", and
   "with no meat" goes the same way. But "either" always keeps its "or".
+- **Is a phrase "straight after" an opening list if a comma comes first?** Yes, so "meat or cheese,
+  in a bun" needs the bun. The list may also start with "either" or "with".
 
 ## Rules that must always hold
 1. Every case that he raises really conflicts with my definition: it goes against my own ruling on
@@ -28,6 +30,9 @@
 - "Human" is a whole phrase if a denial wouldn't run on from it. It's alone at the start, or after a
   joining word or an opening bracket, unless a verb such as "is", "has" or "must" comes next. So
   "neither human nor wild" is read, and "no human", "must be human" and "a person has it" are refused.
+- A denied feature isn't a single one, so "no meat or cheese in a bun" has no opening list.
+- An opening list shares just its phrase, and not a later "or": "meat or cheese in a bun or wrapped"
+  admits anything that's wrapped.
 - A comma in a list stands for the next joining word, or for `and` if there's none.
 - Within a line, a second `unless` is an exception to the exception. A line that starts with `unless`
   adds one more exception to the whole definition.

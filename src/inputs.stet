@@ -63,9 +63,9 @@ fn read_definition(topic: Topic, line: [Text]) -> Input {
 // A line that starts with a joining word carries on from the current definition.
 fn parse_definition(topic: Topic, line: [Text]) -> Statement {
   match line {
-    ["and" | "but", ..] => :extension(:condition, parser.parse(topic, line[1..]))
-    ["or", ..] => :extension(:alternative, parser.parse(topic, line[1..]))
-    ["unless", ..] => :extension(:exception, parser.parse(topic, line[1..]))
+    ["and" | "but", ..] => :extension(:condition, parser.parse_clause(topic, line[1..]))
+    ["or", ..] => :extension(:alternative, parser.parse_clause(topic, line[1..]))
+    ["unless", ..] => :extension(:exception, parser.parse_clause(topic, line[1..]))
     else => :definition(parser.parse(topic, line))
   }
 }

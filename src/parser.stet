@@ -15,9 +15,23 @@ pub type Problem =
 type Parser { tokens: List<Token>, at: Size = 0 }
 
 pub fn parse(topic: Topic, line: [Text]) -> Definition {
+  var found = read_tokens(topic, line)
+  phrasing.bracket_opening_list(edit found)
+  parse_tokens(found)
+}
+
+// Reads what's added to a definition, where no list counts as an opening one.
+pub fn parse_clause(topic: Topic, line: [Text]) -> Definition {
+  parse_tokens(read_tokens(topic, line))
+}
+
+fn read_tokens(topic: Topic, line: [Text]) -> List<Token> {
   found = tokens.read(topic, line) catch e { fail Problem.unknown_word(e.word) }
   if phrasing.has_unclear_human(found) { fail Problem.unclear_human }
+  found
+}
 
+fn parse_tokens(take found: List<Token>) -> Definition {
   var parser = Parser { tokens: found }
   definition = parser.definition() catch TooDeep(_) { fail Problem.too_deep }
   if parser.peek() is not none { fail Problem.unmatched_bracket }
@@ -60,7 +74,7 @@ fn Parser.series(edit self, joint: Joint) -> Definition {
     })
 
     // "Bread without meat" needs no "and".
-    is_implied = @peek() is some(:feature(_, _) | :negation | :either | :open)
+    is_implied = @peek() is some(next) and next.starts_term()
     if not is_implied and not @eat(:joint(joint)) { return joined(joint, parts) }
   }
 }

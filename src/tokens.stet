@@ -3,9 +3,9 @@ import ./features { Feature, Topic }
 
 pub data Token {
   kind: Kind,
-  padding: [Text],  // the words just before it that were left out
-  words: [Text],    // as they were typed
-  rest: [Text],     // the rest of the line
+  padding: [Text] = [],  // the words just before it that were left out
+  words: [Text] = [],    // as they were typed
+  rest: [Text] = [],     // the rest of the line
 }
 
 pub type Kind =
@@ -17,6 +17,8 @@ pub type Kind =
   | comma
   | open
   | close
+
+pub fn Kind.starts_term(self) -> Bool { self is :feature(_, _) | :negation | :either | :open }
 
 // A loose joint follows a comma, and so joins all that's on each side of it.
 pub type Joint = loose_or | loose_and | tight_or | tight_and
