@@ -313,3 +313,32 @@ test "a phrase after an opening list applies to all of it" (
     expect_definition(topic, "{list.text} {text} or {place.text}", :any_of([shared, place.meant]))
   }
 }
+
+test "the last comma doesn't break a list" {
+  expect reading(:sandwich, "two pieces of bread with meat, cheese, or a filling")
+    == "has two outer pieces and has bread and (has meat or has cheese or has a filling)"
+  expect reading(:sandwich, "bread without meat, cheese, or filling")
+    == "has bread and is not such that (it has meat or has cheese or has a filling)"
+  expect reading(:sandwich, "edible but hot, sweet, or wrapped")
+    == "is edible and (is hot or is sweet or is wrapped)"
+}
+
+test "any other comma before an or still divides the line" {
+  for (left, right) in [
+    ("bread with meat", "cheese"),
+    ("bread with hot meat, cheese", "a bun"),
+    ("bread with meat, hot cheese", "a bun"),
+    ("bread with meat, cheese", "a hot bun"),
+    ("bread with meat, cheese", "no bun"),
+    ("bread with meat or cheese", "a tortilla with a filling"),
+    ("bread with meat or cheese", "a filling in a bun"),
+    ("bread with meat or cheese", "wrapped and hot"),
+    ("edible but hot and sweet or folded", "wrapped"),
+  ] {
+    expect reading(:sandwich, "{left}, or {right}")
+      == reading(:sandwich, "({left.replace(",", ") or (")}) or ({right})")
+  }
+
+  expect reading(:sandwich, "Bread with meat or cheese. Or a bun.")
+    == "(has bread and (has meat or has cheese)) or has a bun"
+}
