@@ -342,3 +342,30 @@ test "any other comma before an or still divides the line" {
   expect reading(:sandwich, "Bread with meat or cheese. Or a bun.")
     == "(has bread and (has meat or has cheese)) or has a bun"
 }
+
+type LongList = Alternatives where not it.earlier.is_empty()
+
+test "a long list stays whole" (topic: Topic, alternatives: LongList, draw: u8) {
+  Said { text, meant } = pick(plain_names(topic), draw)
+  for last_or in [" or", ", or"] {
+    list = alternatives.said(topic, last_or)
+    for link in ["with", "but", ", and", ". It is", "and either"] {
+      expect_meaning(topic, "{text} {link} {list.text}", :all_of([meant, list.meant]))
+    }
+
+    expect_meaning(topic, "{text} without {list.text}", :all_of([meant, :negated(list.meant)]))
+    expect_meaning(topic, "{list.text} but {text}", :all_of([list.meant, meant]))
+  }
+}
+
+test "a list's last comma makes no difference, wherever the list stands" (draws: [u8; 3]) {
+  items = draws.map(draw => pick(names(:sandwich), draw).text)
+  for before in "/hot, bread with/bread but not/with a filling of/hot but bread that is".split(
+    '/'
+  ) {
+    for after in "/in a bun/that is hot/and hot/, and hot/or hot/, or hot/unless hot".split('/') {
+      (start, end) = ("{before} {items[0]}, {items[1]}", "or {items[2]} {after}")
+      expect reading(:sandwich, "{start}, {end}") == reading(:sandwich, "{start} {end}")
+    }
+  }
+}
