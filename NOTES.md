@@ -11,6 +11,9 @@
   "with no meat" goes the same way. But "either" always keeps its "or".
 - **Is a phrase "straight after" an opening list if a comma comes first?** Yes, so "meat or cheese,
   in a bun" needs the bun. The list may also start with "either" or "with".
+- **Is "meat or cheese, or a filling" a list of three?** Yes, unless its first or last feature belongs
+  to a longer alternative, as in "bread with meat or cheese, or a filling in a bun". "Meat, cheese, or
+  a filling" is a list whatever phrase follows it.
 
 ## Rules that must always hold
 1. Every case that he raises really conflicts with my definition: it goes against my own ruling on
@@ -24,13 +27,14 @@
 ## Other rules
 - Equally embarrassing cases come in the cabinet's order, so the same lines always give the same exam.
 - From the tightest to the loosest, a definition's parts are joined by `not`, `and`, `or`, `, and`
-  (or `but`, or a full stop), `, or` and `unless`.
+  (or `but`, or a full stop), `, or` and `unless`. README.md's rules for lists come first.
 - A joining word stops a denial too, so "no meat or cheese" means "(no meat) or cheese".
   "Without meat or cheese" and "neither meat nor cheese" exclude both.
 - "Human" is a whole phrase if a denial wouldn't run on from it. It's alone at the start, or after a
   joining word or an opening bracket, unless a verb such as "is", "has" or "must" comes next. So
   "neither human nor wild" is read, and "no human", "must be human" and "a person has it" are refused.
-- A denied feature isn't a single one, so "no meat or cheese in a bun" has no opening list.
+- A list can't have a denial in it, so "meat or no cheese in a bun" and "no meat or cheese in a bun"
+  don't open with one.
 - An opening list shares just its phrase, and not a later "or": "meat or cheese in a bun or wrapped"
   admits anything that's wrapped.
 - A comma in a list stands for the next joining word, or for `and` if there's none.

@@ -49,6 +49,8 @@ doubt. Your definition means what he reads back, so check it.
 - If a definition opens with a list of single features joined by `or`, a phrase straight after it
   that starts with `between`, `in` or `on` applies to all of them, as in
   `a sandwich is meat or cheese in a bun`. That doesn't go for a clause that you add.
+- A list of three or more single features means the same with or without a comma before its last
+  `or`, as in `bread with meat, cheese, or a filling`.
 
 ## What's proved
 - The case that he picks conflicts with your definition: it goes against your ruling on that case
@@ -62,6 +64,7 @@ doubt. Your definition means what he reads back, so check it.
 
 ## What's only tested
 - Reading your lines, and working out what a definition admits. The proofs take both as given.
+  Generated lines are compared with what they were built to mean, and his reading is typed back in.
 - Which case a bare yes, no or reverse refers to.
 - Putting his choices and the record into sentences. Generated sittings are compared with a
   notebook that's kept separately.

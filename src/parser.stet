@@ -26,7 +26,8 @@ pub fn parse_clause(topic: Topic, line: [Text]) -> Definition {
 }
 
 fn read_tokens(topic: Topic, line: [Text]) -> List<Token> {
-  found = tokens.read(topic, line) catch e { fail Problem.unknown_word(e.word) }
+  var found = tokens.read(topic, line) catch e { fail Problem.unknown_word(e.word) }
+  phrasing.resolve_commas(edit found)
   if phrasing.has_unclear_human(found) { fail Problem.unclear_human }
   found
 }

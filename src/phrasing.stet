@@ -1,5 +1,5 @@
 // The fixed rules that settle a line's meaning by the words around its features.
-import ./tokens { Token }
+import ./tokens { Joint, Token }
 import ./words { is_article }
 
 // Whether this is a feature that would carry on the phrase of a feature just before it, as the last
@@ -8,6 +8,10 @@ pub fn continues_phrase(token: Token) -> Bool {
   token.kind is :feature(_, _)
     and token.padding.all(word => is_article(word) or word == "of")
     and token.words is not ["between" | "for" | "at" | "made" | "designed" | "kept", ..]
+}
+
+fn ends_phrase(line: [Token], at: Int) -> Bool {
+  not (line.get(at + 1) is some(next) and continues_phrase(next))
 }
 
 // Whether the line mentions a human who might not be the thing that's being defined.
@@ -21,7 +25,7 @@ pub fn has_unclear_human(line: [Token]) -> Bool {
 
 // Whether this feature is a whole phrase, alone or after "is" or "not".
 fn describes_thing(line: [Token], at: Size) -> Bool {
-  if line.get(at + 1) is some(next) and continues_phrase(next) { return false }
+  if not ends_phrase(line, at) { return false }
 
   if line[at].padding.last_where(word => not is_article(word)) is some(word) { return word == "is" }
   if line.get(at - 1) is some(previous) {
@@ -36,6 +40,52 @@ fn describes_thing(line: [Token], at: Size) -> Bool {
 fn is_joining(token: Token) -> Bool {
   token.kind is :joint(_) | :unless | :open
     or token.words.last() is some("either" | "neither" | "nor")
+}
+
+// A comma in a list stands for the next joining word, as in "hot, sweet or wrapped".
+pub fn resolve_commas(edit line: List<Token>) {
+  var next = Joint.tight_and, outer = List<Joint>()
+  for at in reverse 0..line.size {
+    if is_serial_comma(line, at) { line[at].kind = :joint(:tight_or) }
+    match line[at].kind {
+      :comma => line[at].kind = :joint(next)
+      :joint(joint) => next = joint
+      :either | :unless => next = :tight_and
+      :close => outer.push(replace(edit next, :tight_and))
+      // The parser reports a bracket that has no partner.
+      :open => if outer.pop() is some(joint) { next = joint }
+      :feature(_, _) | :negation => {}
+    }
+  }
+}
+
+// Whether this is the ", or" in a list of three or more single features.
+fn is_serial_comma(line: [Token], at: Size) -> Bool {
+  if line[at].words is not [",", "or"] { return false }
+
+  (first, middle, last) = (at - 3, at - 1, at + 1)
+  if not [first, middle, last].all(item => is_feature(line, item)) { return false }
+
+  separator = line[first + 1]
+  if separator.kind is :comma {
+    // A list may start after "a filling of", but not in the middle of "hot meat".
+    is_first_compound = is_feature(line, first - 1) and line[first].padding.is_empty()
+    return not is_first_compound and ends_phrase(line, last)
+  }
+
+  // "With meat or cheese" is a whole list already, so ", or a filling in a bun" isn't part of it.
+  separates_items(separator)
+    and is_whole_alternative(line, first)
+    and is_whole_alternative(line, last)
+}
+
+// Whether this feature is neither denied nor joined to another condition.
+fn is_whole_alternative(line: [Token], at: Int) -> Bool {
+  previous = line.get(at - 1)?.kind
+  if previous is some(:feature(_, _) | :negation | :close | :joint(:tight_and)) { return false }
+
+  next = line.get(at + 1)?.kind else return true
+  not next.starts_term() and next is not :joint(:tight_and)
 }
 
 // Reads "meat or cheese in a bun" as "(meat or cheese) in a bun".

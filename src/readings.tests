@@ -326,6 +326,8 @@ test "the last comma doesn't break a list" {
 test "any other comma before an or still divides the line" {
   for (left, right) in [
     ("bread with meat", "cheese"),
+    ("bread with meat", "cheese or a bun"),
+    ("bread with meat", "cheese, or a bun"),
     ("bread with hot meat, cheese", "a bun"),
     ("bread with meat, hot cheese", "a bun"),
     ("bread with meat, cheese", "a hot bun"),
@@ -343,7 +345,8 @@ test "any other comma before an or still divides the line" {
     == "(has bread and (has meat or has cheese)) or has a bun"
 }
 
-type LongList = Alternatives where not it.earlier.is_empty()
+// A ", or" after just one feature still divides the line, as in "bread with meat, or cheese".
+type LongList = Alternatives where it.earlier.first() is some((_, :comma | :plain_or))
 
 test "a long list stays whole" (topic: Topic, alternatives: LongList, draw: u8) {
   Said { text, meant } = pick(plain_names(topic), draw)

@@ -78,22 +78,6 @@ fn without_preamble(topic: Topic, line: [Text]) -> [Text] {
   }
 }
 
-// A comma in a list stands for the next joining word, as in "hot, sweet or wrapped".
-fn resolve_commas(edit tokens: List<Token>) {
-  var next = Joint.tight_and, outer = List<Joint>()
-  for at in reverse 0..tokens.size {
-    match tokens[at].kind {
-      :comma => tokens[at].kind = :joint(next)
-      :joint(joint) => next = joint
-      :either | :unless => next = :tight_and
-      :close => outer.push(replace(edit next, :tight_and))
-      // The parser reports a bracket that has no partner.
-      :open => if outer.pop() is some(joint) { next = joint }
-      :feature(_, _) | :negation => {}
-    }
-  }
-}
-
 pub fn read(topic: Topic, line: [Text]) -> List<Token> {
   known = vocabulary(topic)
   var tokens = List<Token>(), rest = without_preamble(topic, line), after_token = rest
@@ -109,6 +93,5 @@ pub fn read(topic: Topic, line: [Text]) -> List<Token> {
     }
   }
 
-  resolve_commas(edit tokens)
   tokens
 }
