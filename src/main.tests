@@ -76,3 +76,64 @@ test "the command line chooses the topic" with scenarios {
 test "an unknown topic is refused" with scenarios {
   with_program(() => { expect run_command("justice").exit_code == 2 })
 }
+
+// Types the lines, and looks for what he says to each of them, in order.
+fn expect_replies(topic: Topic, turns: [(Str, Str)]) {
+  with_program(() => {
+    output = sit(topic.name, turns.map(((line, _)) => "{line}\n").join(""))
+    var rest = output.cut_text("A DIALOGUE").0
+    for (line, reply) in turns {
+      rest = rest.cut_text(reply).1 else panic("after \"{line}\", expected: {reply}")
+    }
+  })
+}
+
+test "he raises the right cases against a definition with a keeper" with scenarios {
+  expect_replies(:pet, [("an animal kept by a person", "Is a dairy cow a pet?")])
+  expect_replies(:pet, [
+    ("an animal owned by a human", "Is a dairy cow a pet?"),
+    ("no", "It will have to be amended."),
+    ("an animal fed and loved by a person", "Is a baby a pet?"),
+    ("and kept by a human", "Is a hamster that nobody likes a pet?"),
+  ])
+  expect_replies(:pet, [
+    ("an animal with a human owner", "Who is the human?"),
+    ("an animal that is not a person", "Is a wolf a pet?"),
+    ("an animal that is a human companion", "Who is the human?"),
+    ("an animal in a house with a person", "Who is the human?"),
+    ("a living animal that is not human kept for company", "I have nothing left."),
+  ])
+}
+
+test "he raises the right cases against a definition with a denial" with scenarios {
+  expect_replies(:sandwich, [
+    ("a filling that is not sweet between two slices of bread", "Is a jam sandwich"),
+    ("bread without meat that is hot", "Is a ham sandwich"),
+  ])
+  expect_replies(:chair, [
+    ("a seat with no arms for one person", "Is a horse a chair?"),
+    ("something that is not alive that you can sit on", "Is a dining table a chair?"),
+    ("and not padded that has a back", "Is an armchair a chair?"),
+  ])
+  expect_replies(:sandwich, [
+    ("bread and no sweet filling", "Is a jam sandwich"),
+    ("edible and not two slices of bread", "Is a ham sandwich"),
+    ("a filling in a bun or a filling between two slices of bread", "Is a wallet"),
+    ("bread with meat, or cheese", "Is a jam sandwich"),
+  ])
+}
+
+test "he raises the right cases against a definition with a list" with scenarios {
+  expect_replies(:sandwich, [
+    ("meat or cheese between two slices of bread", "Is a jam sandwich"),
+    ("no", "Is a cucumber sandwich"),
+    ("no", "Is a banh mi"),
+    ("A sandwich is meat or cheese in a bun", "Is a ham sandwich"),
+    ("meat, cheese, or a filling on bread", "I ask again: is a jam sandwich"),
+  ])
+  expect_replies(:sandwich, [
+    ("two pieces of bread with meat, cheese, or a filling", "Is a wallet"),
+    ("bread without meat, cheese, or filling", "Let me show you a ham sandwich."),
+    ("edible but hot, sweet, or wrapped", "That does not dispose of a ham sandwich."),
+  ])
+}

@@ -28,3 +28,8 @@ expect_text 'passed, with 24 bullets bitten.'
 "$PROGRAM" < in > out
 expect_text 'nested too deeply'
 expect_text 'After 2001 attempts'
+
+# A very long opening list.
+{ yes 'meat, or' | head -n 100000 | tr '\n' ' '; echo 'cheese in a bun'; } > in
+"$PROGRAM" < in > out
+expect_text 'or has cheese) and has a bun.'
