@@ -10,7 +10,8 @@
   the stop. So "bread without meat that is hot or cheese" is "(bread, no meat and hot) or cheese", and
   "with no meat" goes the same way. But "either" always keeps its "or".
 - **Is a phrase "straight after" an opening list if a comma comes first?** Yes, so "meat or cheese,
-  in a bun" needs the bun. The list may also start with "either" or "with".
+  in a bun" needs the bun, unless a later "or" makes that comma part of the list. The list may also
+  start with "either" or "with".
 - **Is "meat or cheese, or a filling" a list of three?** Yes, unless its first or last feature belongs
   to a longer alternative, as in "bread with meat or cheese, or a filling in a bun". "Meat, cheese, or
   a filling" is a list whatever phrase follows it.
@@ -33,8 +34,7 @@
 - "Human" is a whole phrase if a denial wouldn't run on from it. It's alone at the start, or after a
   joining word or an opening bracket, unless a verb such as "is", "has" or "must" comes next. So
   "neither human nor wild" is read, and "no human", "must be human" and "a person has it" are refused.
-- A list can't have a denial in it, so "meat or no cheese in a bun" and "no meat or cheese in a bun"
-  don't open with one.
+- An opening list has no denial in it, so "no meat or cheese in a bun" doesn't share the bun.
 - An opening list shares just its phrase, and not a later "or": "meat or cheese in a bun or wrapped"
   admits anything that's wrapped.
 - A comma in a list stands for the next joining word, or for `and` if there's none.

@@ -91,8 +91,10 @@ fn is_whole_alternative(line: [Token], at: Int) -> Bool {
 // Reads "meat or cheese in a bun" as "(meat or cheese) in a bun".
 pub fn bracket_opening_list(edit line: List<Token>) {
   end = opening_list_end(line) else return
-  after_list = if line.get(end)?.words is some([","]) { end + 1 } else { end }
-  if line.get(after_list) is some(next) and starts_place(next) {
+
+  // A comma may come before the phrase, unless it stands for "or" and so carries on the list.
+  has_comma = line.get(end) is some(Token { kind: :joint(:tight_and), words: [","], .. })
+  if line.get(if has_comma { end + 1 } else { end }) is some(next) and starts_place(next) {
     line.insert(end, Token { kind: :close })
     line.insert(0, Token { kind: :open })
   }

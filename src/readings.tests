@@ -263,6 +263,9 @@ test "only a phrase straight after an opening list of single features is shared"
   ] {
     expect reading(:sandwich, line) == "{first} or (has cheese and has a bun)"
   }
+
+  expect reading(:sandwich, "meat, or cheese, in a bun or wrapped but hot")
+    == "has meat or ((has cheese or has a bun or is wrapped) and is hot)"
 }
 
 table Separator | text: Str {
