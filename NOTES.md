@@ -23,6 +23,7 @@
 3. He never says that I conceded something that I didn't, and never forgets something that I did.
 4. He admits that he has nothing left when my definition fits every case, and only then.
 5. My definition means what he reads back to me, and he never skips a word that he doesn't know.
+   Typing his reading back gives the same definition.
 6. I can always finish: whatever I've ruled, some definition fits it.
 
 ## Other rules
@@ -40,7 +41,8 @@
 - A comma in a list stands for the next joining word, or for `and` if there's none.
 - Within a line, a second `unless` is an exception to the exception. A line that starts with `unless`
   adds one more exception to the whole definition.
-- A line that nests about 100 levels deep is refused, so that it can't overflow the stack.
+- A definition may nest 100 levels deep, where each denial, `unless`, and run of `and` or of `or` is
+  a level. A deeper one is refused, and so is a line with more than 100 brackets open at once.
 - A line that he can't use changes nothing, and stays out of the dialogue. That includes a ruling
   before the first definition, and a yes or no with anything but the verdict after it.
 - Just after a concession he wants an amendment, and doesn't take a bare yes or no as a ruling.

@@ -19,6 +19,20 @@ pub fn Definition.admits(self, thing: [Feature]) -> Bool {
   }
 }
 
+// A definition may nest this deeply. The parser has room for the wording of any such definition.
+pub const max_levels = 100
+
+pub fn Definition.is_too_deep(self) -> Bool { @levels() > max_levels }
+
+fn Definition.levels(self) -> Int {
+  match self {
+    :has(_) => 0
+    :negated(inner) => 1 + inner.levels()
+    :all_of(parts) | :any_of(parts) => 1 + (parts.map(part => part.levels()).max() else 0)
+    :unless(rule, exception) => 1 + max(rule.levels(), exception.levels())
+  }
+}
+
 // These two join parts, and drop any grouping that makes no difference.
 pub fn conjunction(parts: [Definition]) -> Definition {
   if parts is [only] { return only }

@@ -1,6 +1,6 @@
 // Reads a definition. From the loosest to the tightest, its parts are joined by "unless", ", or",
 // ", and", "or" and "and".
-import ./definitions { Definition, conjunction, disjunction }
+import ./definitions { Definition, conjunction, disjunction, max_levels }
 import ./features { Topic }
 import ./phrasing
 import ./tokens { Joint, Kind, Token }
@@ -11,6 +11,10 @@ pub type Problem =
   | missing_feature
   | unmatched_bracket
   | too_deep
+
+// The `max_depth` limits below only protect the stack. They leave room for his reading of the
+// deepest definition, which can have a bracket as well as a "not" or an "unless" at each level.
+const max_groups = max_levels + 1  // The whole line counts as one.
 
 type Parser { tokens: List<Token>, at: Size = 0 }
 
@@ -36,6 +40,7 @@ fn parse_tokens(take found: List<Token>) -> Definition {
   var parser = Parser { tokens: found }
   definition = parser.definition() catch TooDeep(_) { fail Problem.too_deep }
   if parser.peek() is not none { fail Problem.unmatched_bracket }
+  if definition.is_too_deep() { fail Problem.too_deep }
   definition
 }
 
@@ -56,14 +61,14 @@ fn Parser.eat(edit self, kind: Kind) -> Bool {
 
 // A second "unless" makes an exception to the first one's exception.
 fn Parser.definition(edit self) -> Definition {
-  max_depth 100
+  max_depth 2 * max_groups
 
   rule = @series(:loose_or)
   if @eat(:unless) { :unless(rule, @definition()) } else { rule }
 }
 
 fn Parser.series(edit self, joint: Joint) -> Definition {
-  max_depth 400  // Each bracket passes through here once for each kind of joint.
+  max_depth 4 * max_groups  // Each bracket passes through here once for each kind of joint.
 
   var parts = List<Definition>()
   loop {
@@ -81,7 +86,7 @@ fn Parser.series(edit self, joint: Joint) -> Definition {
 }
 
 fn Parser.term(edit self, is_denied: Bool) -> Definition {
-  max_depth 100
+  max_depth 2 * max_groups
 
   if @eat(:negation) { return :negated(@term(is_denied: true)) }
 

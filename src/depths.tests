@@ -1,0 +1,57 @@
+// However deeply a definition nests, he either refuses it or accepts his own reading of it.
+import ./definitions { Definition }
+import ./english
+import ./inputs { Input }
+
+fn heard(line: Str) -> Input { inputs.read(:sandwich, [], line) }
+
+fn expect_reading_accepted(definition: Definition) {
+  for reading in [definition.wording(), english.thesis(:sandwich, definition)] {
+    expect heard(reading) == :statement(:definition(definition))
+  }
+}
+
+test "he accepts his own reading of a long run of denials" {
+  line = "not ".repeat(each(49, 50, 55, 99, 100)) + "bread"
+  :statement(:definition(definition)) = heard(line) else panic("he refused it")
+  expect_reading_accepted(definition)
+}
+
+// Ways to put a line one level further down.
+table Wrapping | before: Str   | after: Str {
+  denial       | "not ("       | ")"
+  condition    | "hot and ("   | ")"
+  alternative  | "("           | ") or sweet"
+  rule         | "("           | ") unless meat"
+  exception    | "bun unless " | ""
+}
+
+// Takes turns with the two wrappings.
+fn nested(innermost: Str, wrappings: [Wrapping; 2], levels: Int) -> Text {
+  var line = "{innermost}"
+  for level in 0..levels {
+    wrapping = wrappings[level % 2]
+    line = "{wrapping.before}{line}{wrapping.after}"
+  }
+
+  line
+}
+
+test "a definition may nest 100 levels deep in any way, and no deeper" {
+  wrappings = [each(Wrapping.all), each(Wrapping.all)]
+
+  // "And" inside "and" is all one level, and so is "or" inside "or".
+  if wrappings is [:condition, :condition] | [:alternative, :alternative] { return }
+
+  line = nested("bread", wrappings, 100)
+  :statement(:definition(definition)) = heard(line) else panic("he refused it")
+  expect_reading_accepted(definition)
+  expect heard(nested("bread", wrappings, 101)) == :unclear(:bad_definition(:too_deep))
+  expect heard(nested("breadless", wrappings, 100)) == :unclear(:bad_definition(:too_deep))
+}
+
+test "100 brackets may be open at once, and no more" {
+  line = "{"(".repeat(100)}bread{")".repeat(100)}"
+  expect heard(line) == :statement(:definition(:has(:bread)))
+  expect heard("({line})") == :unclear(:bad_definition(:too_deep))
+}
