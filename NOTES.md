@@ -42,7 +42,8 @@
 - Within a line, a second `unless` is an exception to the exception. A line that starts with `unless`
   adds one more exception to the whole definition.
 - A definition may nest 100 levels deep, where each denial, `unless`, and run of `and` or of `or` is
-  a level. A deeper one is refused, and so is a line with more than 100 brackets open at once.
+  a level. A deeper one is refused, even if it's built by adding clauses, and so is a line with more
+  than 100 brackets open at once.
 - A line that he can't use changes nothing, and stays out of the dialogue. That includes a ruling
   before the first definition, and a yes or no with anything but the verdict after it.
 - Just after a concession he wants an amendment, and doesn't take a bare yes or no as a ruling.

@@ -59,11 +59,13 @@ pub fn explain(confusion: Confusion) -> Text {
   }
 }
 
-pub fn out_of_turn(statement: Statement) -> Text {
-  if statement is :reversal {
-    "No ruling of yours is under discussion."
-  } else {
-    "You have ruled already. Amend your definition, or type reverse to change your ruling."
+// Why the exam had no place for a statement that he understood.
+pub fn refusal(statement: Statement) -> Text {
+  match statement {
+    :definition(_) | :extension(_, _) => explain(:bad_definition(:too_deep))
+    :reversal => "No ruling of yours is under discussion."
+    :answer(_) | :ruling(_, _) =>
+      "You have ruled already. Amend your definition, or type reverse to change your ruling."
   }
 }
 

@@ -2,6 +2,7 @@
 import ./definitions { Definition }
 import ./english
 import ./inputs { Input }
+import ./sessions { Session }
 
 fn heard(line: Str) -> Input { inputs.read(:sandwich, [], line) }
 
@@ -54,4 +55,26 @@ test "100 brackets may be open at once, and no more" {
   line = "{"(".repeat(100)}bread{")".repeat(100)}"
   expect heard(line) == :statement(:definition(:has(:bread)))
   expect heard("({line})") == :unclear(:bad_definition(:too_deep))
+}
+
+// Types a definition or a clause, and returns the thesis that he reads back.
+fn read_back(edit session: Session, line: Str) -> Text {
+  [:examiner(speech), ..] = session.respond(line) else panic("he refused it")
+  rest = speech.cut_text("a thing is").1 else panic("he read nothing back")
+  "a thing is{rest.cut('\n').0}"
+}
+
+test "added clauses can't take a definition deeper than he can read" {
+  clauses = each(["and hot", "or sweet"], ["unless hot", "or sweet"])
+  var session = Session.new(:sandwich), thesis = read_back(edit session, "bread")
+  for level in 0..100 { thesis = read_back(edit session, clauses[level % 2]) }
+
+  before = session.transcript()
+  expect session.respond(clauses[0])
+    == [:aside("That is nested too deeply, even for a philosopher.")]
+  expect session.transcript() == before
+  expect read_back(edit session, thesis) == thesis
+
+  // A clause that goes no deeper is still welcome.
+  expect read_back(edit session, "or cheese").ends_with(" or is sweet or has cheese.")
 }

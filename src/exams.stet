@@ -68,7 +68,8 @@ fn Exam.reversal(self) -> Move? {
   if @moves.last() is some(:rule(example, ruled)) { :rule(example, not ruled) } else { none }
 }
 
-// Records a statement. Returns none if there's nothing for it to answer or to reverse.
+// Records a statement. Returns none if there's nothing for it to answer or to reverse, or if it
+// would make the definition too deep.
 pub fn Exam.hear(edit self, statement: Statement) -> Move? {
   claim @cabinet == old @cabinet
   claim @moves == if result is some(move) { old @moves + [move] } else { old @moves }
@@ -76,8 +77,10 @@ pub fn Exam.hear(edit self, statement: Statement) -> Move? {
   // What's recorded is what was said.
   claim match statement {
     :definition(definition) => result == :define(definition)
-    :extension(addition, clause) =>
-      result == :define((old @position).definition.extended(addition, clause))
+    :extension(addition, clause) => {
+      extended = (old @position).definition.extended(addition, clause)
+      if extended.is_too_deep() { result is none } else { result == :define(extended) }
+    }
     :ruling(example, counts) => result == :rule(example, counts)
     :answer(counts) => result == (old self).question().map(asked => Move.rule(asked, counts))
     :reversal => result is none
@@ -86,7 +89,11 @@ pub fn Exam.hear(edit self, statement: Statement) -> Move? {
 
   move: Move = match statement {
     :definition(definition) => :define(definition)
-    :extension(addition, clause) => :define(@position.definition.extended(addition, clause))
+    :extension(addition, clause) => {
+      extended = @position.definition.extended(addition, clause)
+      if extended.is_too_deep() { return none }
+      :define(extended)
+    }
     :ruling(example, counts) => :rule(example, counts)
     :answer(counts) => :rule(try @question(), counts)
     :reversal => try @reversal()

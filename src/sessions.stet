@@ -56,7 +56,7 @@ fn Session.obey(edit self, command: Command) -> List<Passage> {
 fn Session.hear(edit self, statement: Statement, line: Str) -> List<Passage> {
   edit exam = @exam else return @begin(statement, line)
   before = copy exam.position
-  move = exam.hear(statement) else return [:aside(asides.out_of_turn(statement))]
+  move = exam.hear(statement) else return [:aside(asides.refusal(statement))]
   @exchange(spoken(statement, line), examiner.reply(@topic, before, move, exam))
 }
 

@@ -33,3 +33,9 @@ expect_text 'After 2001 attempts'
 { yes 'meat, or' | head -n 100000 | tr '\n' ' '; echo 'cheese in a bun'; } > in
 "$PROGRAM" < in > out
 expect_text 'or has cheese) and has a bun.'
+
+# Clauses that would nest ever deeper.
+{ echo bread; yes "$(printf 'and hot\nor sweet')" | head -n 2000; } > in
+"$PROGRAM" < in > out
+expect_text 'nested too deeply'
+expect_text 'After 1051 attempts'
