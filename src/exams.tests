@@ -1,6 +1,7 @@
 import ./cabinets
 import ./features { Topic }
 import ./helpers { defined, named }
+import ./inputs
 
 fn begin(line: Str) -> Exam { Exam.new(cabinets.of(:sandwich), defined(line)) }
 
@@ -67,5 +68,17 @@ test "whatever has been ruled, some definition ends the exam" (
   }
 
   _ = exam.hear(:definition(:any_of(portraits)))
+  expect exam.objection() is none
+
+  // It can be typed, too. With nothing to portray, a contradiction does the job.
+  feature = topic.features()[0]
+  line = if portraits.is_empty() {
+    "{feature.present} and {feature.absent}"
+  } else {
+    exam.position.definition.wording()
+  }
+
+  :statement(typed) = inputs.read(topic, cabinet, line) else panic("he refused it")
+  expect exam.hear(typed) is some(:define(_))
   expect exam.objection() is none
 }

@@ -1,9 +1,9 @@
 // Holds his reading of a line against what the student meant by it.
 import ./asides
 import ./cabinets
-import ./definitions { Definition, conjunction, disjunction }
+import ./definitions { Addition, Definition, conjunction, disjunction }
 import ./english
-import ./features { Topic }
+import ./features { Feature, Topic }
 import ./inputs { Input }
 
 fn heard(topic: Topic, line: Str) -> Input { inputs.read(topic, cabinets.of(topic), line) }
@@ -372,6 +372,45 @@ test "a list's last comma makes no difference, wherever the list stands" (draws:
     for after in "/in a bun/that is hot/and hot/, and hot/or hot/, or hot/unless hot".split('/') {
       (start, end) = ("{before} {items[0]}, {items[1]}", "or {items[2]} {after}")
       expect reading(:sandwich, "{start}, {end}") == reading(:sandwich, "{start} {end}")
+    }
+  }
+}
+
+// How a definition was put together, by lines and by added clauses.
+type Recipe =
+  | feature(u8)
+  | denied(Recipe)
+  | both(Recipe, Recipe)
+  | one_of(Recipe, Recipe)
+  | unless(Recipe, Recipe)
+  | added(Recipe, Addition, Recipe)
+
+fn Recipe.made(self, topic: Topic) -> Definition {
+  match self {
+    :feature(draw) => :has(pick(topic.features(), draw))
+    :denied(inner) => :negated(inner.made(topic))
+    :both(left, right) => conjunction([left.made(topic), right.made(topic)])
+    :one_of(left, right) => disjunction([left.made(topic), right.made(topic)])
+    :unless(rule, exception) => :unless(rule.made(topic), exception.made(topic))
+    :added(first, addition, clause) => first.made(topic).extended(addition, clause.made(topic))
+  }
+}
+
+test "in every topic, his reading gives the same definition" (topic: Topic, recipe: Recipe) {
+  definition = recipe.made(topic)
+  expect_meaning(topic, definition.wording(), definition)
+}
+
+// The rules of phrasing look at a feature's neighbors, so this tries every pair of them.
+test "his reading of any two features gives the same definition" {
+  feature = each(Feature.all)
+  for other in feature.topic.features() {
+    for left in [Definition.has(feature), :negated(:has(feature))] {
+      for right in [Definition.has(other), :negated(:has(other))] {
+        definition = Definition.unless(:any_of([left, right]), :negated(:all_of([left, right])))
+        expect heard(feature.topic, english.thesis(feature.topic, definition))
+          == :statement(:definition(definition))
+      }
     }
   }
 }
