@@ -8,8 +8,24 @@ pub type Definition =
   | any_of(List<Definition>)
   | unless(rule: Definition, exception: Definition)
 
-// Whether a thing with just these features falls under the definition.
+// What a definition means, for the claims: whether a thing with just these features falls under it.
+pub spec fn falls_under(thing: [Feature], definition: Definition) -> Bool {
+  match definition {
+    :has(wanted) => any feature in thing { feature == wanted }
+    :negated(inner) => not falls_under(thing, inner)
+    :all_of(parts) => every part in parts { falls_under(thing, part) }
+    :any_of(parts) => any part in parts { falls_under(thing, part) }
+    :unless(rule, exception) => if falls_under(thing, exception) {
+      false
+    } else {
+      falls_under(thing, rule)
+    }
+  }
+}
+
 pub fn Definition.admits(self, thing: [Feature]) -> Bool {
+  claim result == falls_under(thing, self)
+
   match self {
     :has(feature) => thing.has(feature)
     :negated(inner) => not inner.admits(thing)
@@ -35,11 +51,19 @@ fn Definition.levels(self) -> Int {
 
 // These two join parts, and drop any grouping that makes no difference.
 pub fn conjunction(parts: [Definition]) -> Definition {
+  claim every thing: List<Feature> {
+    falls_under(thing, result) == every part in parts { falls_under(thing, part) }
+  }
+
   if parts is [only] { return only }
   :all_of(parts.flat_map(part => if part is :all_of(inner) { inner } else { [part] }))
 }
 
 pub fn disjunction(parts: [Definition]) -> Definition {
+  claim every thing: List<Feature> {
+    falls_under(thing, result) == any part in parts { falls_under(thing, part) }
+  }
+
   if parts is [only] { return only }
   :any_of(parts.flat_map(part => if part is :any_of(inner) { inner } else { [part] }))
 }
@@ -47,8 +71,26 @@ pub fn disjunction(parts: [Definition]) -> Definition {
 // What a clause that starts with "and", "or" or "unless" adds to the whole of a definition.
 pub type Addition = condition | alternative | exception
 
+// Whether `after` is `before` with the clause added to the whole of it.
+pub spec fn is_extension(
+  after: Definition,
+  before: Definition,
+  addition: Addition,
+  clause: Definition,
+) -> Bool {
+  every thing: List<Feature> {
+    falls_under(thing, after) == match addition {
+      :condition => falls_under(thing, before) and falls_under(thing, clause)
+      :alternative => falls_under(thing, before) or falls_under(thing, clause)
+      :exception => falls_under(thing, before) and not falls_under(thing, clause)
+    }
+  }
+}
+
 // An "unless" is kept at the end where it can be, so that brackets don't pile up.
 pub fn Definition.extended(self, addition: Addition, clause: Definition) -> Definition {
+  claim is_extension(result, self, addition, clause)
+
   match (addition, self) {
     (:condition, :unless(rule, exception)) => :unless(conjunction([rule, clause]), exception)
     (:condition, _) => conjunction([self, clause])

@@ -1,5 +1,5 @@
 // What the student is committed to, and the examiner's search for what's wrong with it.
-import ./definitions { Definition }
+import ./definitions { Definition, falls_under }
 import ./examples { Example }
 
 pub data Position {
@@ -25,13 +25,13 @@ pub fn Position.rulings_on(self, cabinet: [Example]) -> List<Ruling> {
 // The definition goes against the student's own ruling.
 pub spec fn contradicts(position: Position, example: Example) -> Bool {
   position.rulings.get(example.name) is some(ruled)
-    and ruled != position.definition.admits(example.features)
+    and ruled != falls_under(example.features, position.definition)
 }
 
 // The definition goes against the examiner's view, and the student hasn't overruled that.
 pub spec fn offends(position: Position, example: Example) -> Bool {
   not position.rulings.has(example.name)
-    and example.counts != position.definition.admits(example.features)
+    and example.counts != falls_under(example.features, position.definition)
 }
 
 pub spec fn conflicts(position: Position, example: Example) -> Bool {
