@@ -100,8 +100,40 @@ pub fn Definition.extended(self, addition: Addition, clause: Definition) -> Defi
   }
 }
 
+// Whether the definition mentions the feature at a place that counts toward this verdict on the
+// thing, as does every group around that place.
+spec fn supports(
+  feature: Feature,
+  verdict: Bool,
+  thing: [Feature],
+  definition: Definition,
+) -> Bool {
+  falls_under(thing, definition) == verdict and match definition {
+    :has(mentioned) => mentioned == feature
+    :negated(inner) => supports(feature, not verdict, thing, inner)
+    :all_of(parts) | :any_of(parts) => any part in parts { supports(feature, verdict, thing, part) }
+    :unless(rule, exception) =>
+      supports(feature, verdict, thing, rule) or supports(feature, not verdict, thing, exception)
+  }
+}
+
 // The features whose presence or absence settles whether the thing is admitted.
 pub fn Definition.deciding_features(self, thing: [Feature]) -> List<Feature> {
+  claim every feature: Feature {
+    result.has(feature) == supports(feature, falls_under(thing, self), thing, self)
+  }
+
+  claim every feature in result { result.count_of(feature) == 1 }
+
+  // The reasons are enough: anything that shares them shares the verdict.
+  claim every other: List<Feature> {
+    if every feature in result { other.has(feature) == thing.has(feature) } {
+      falls_under(other, self) == falls_under(thing, self)
+    }
+  } by {
+    support_is_enough(self, thing, other)
+  }
+
   var found = List<Feature>()
   @collect_deciding(thing, edit found)
   found
@@ -109,6 +141,15 @@ pub fn Definition.deciding_features(self, thing: [Feature]) -> List<Feature> {
 
 // Follows only the parts that pull the same way as the whole.
 fn Definition.collect_deciding(self, thing: [Feature], edit found: List<Feature>) {
+  claim every feature: Feature {
+    found.has(feature)
+      == ((old found).has(feature) or supports(feature, falls_under(thing, self), thing, self))
+  }
+
+  claim every feature: Feature {
+    found.count_of(feature) <= max((old found).count_of(feature), 1)
+  }
+
   is_admitted = @admits(thing)
   match self {
     :has(feature) => found.push_unique(feature)
@@ -120,6 +161,15 @@ fn Definition.collect_deciding(self, thing: [Feature], edit found: List<Feature>
       if rule.admits(thing) == is_admitted { rule.collect_deciding(thing, edit found) }
       if exception.admits(thing) != is_admitted { exception.collect_deciding(thing, edit found) }
     }
+  }
+}
+
+proof fn support_is_enough(definition: Definition, thing: [Feature], other: [Feature]) {
+  claim if every feature: Feature {
+    not supports(feature, falls_under(thing, definition), thing, definition)
+      or other.has(feature) == thing.has(feature)
+  } {
+    falls_under(other, definition) == falls_under(thing, definition)
   }
 }
 
