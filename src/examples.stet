@@ -22,7 +22,25 @@ pub fn no(certainty: Certainty, name: Str, features: [Feature], description: Str
   Example { name, description, features, counts: false, certainty }
 }
 
+// In how many features two examples differ.
+pub spec fn distance(example: Example, other: Example) -> Int {
+  Feature.all.count(feature => example.features.has(feature) != other.features.has(feature))
+}
+
 // The features that one of the two has and the other lacks.
 pub fn Example.differences(self, other: Example) -> List<Feature> {
+  claim every feature: Feature {
+    result.has(feature) == (@features.has(feature) != other.features.has(feature))
+  }
+
+  claim result.size == distance(self, other) by { count_differences(Feature.all, self, other) }
+
   Feature.all.filter(feature => @features.has(feature) != other.features.has(feature))
+}
+
+// Stating this for any list keeps the prover from trying each feature in turn.
+proof fn count_differences(features: [Feature], example: Example, other: Example) {
+  claim features.filter(
+    feature => example.features.has(feature) != other.features.has(feature)
+  ).size == features.count(feature => example.features.has(feature) != other.features.has(feature))
 }

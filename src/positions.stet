@@ -1,6 +1,6 @@
 // What the student is committed to, and the examiner's search for what's wrong with it.
 import ./definitions { Definition, falls_under }
-import ./examples { Example }
+import ./examples { Example, distance }
 
 pub data Position {
   definition: Definition,
@@ -19,6 +19,11 @@ pub fn Position.rulings_on(self, cabinet: [Example]) -> List<Ruling> {
     if @rulings.get(example.name) is some(counts) { result.has(Ruling { example, counts }) }
   }
 
+  // They're about the cabinet's own examples, in its order.
+  claim every ruling in result { cabinet.has(ruling.example) }
+  claim result.map(ruling => ruling.example)
+    == cabinet.filter(example => @rulings.has(example.name))
+
   cabinet.filter_map(example => Ruling { example, counts: try @ruling(example) })
 }
 
@@ -36,6 +41,29 @@ pub spec fn offends(position: Position, example: Example) -> Bool {
 
 pub spec fn conflicts(position: Position, example: Example) -> Bool {
   contradicts(position, example) or offends(position, example)
+}
+
+spec fn is_worse(position: Position, example: Example, other: Example) -> Bool {
+  if contradicts(position, example) == contradicts(position, other) {
+    example.certainty > other.certainty
+  } else {
+    contradicts(position, example)
+  }
+}
+
+// No conflict in the cabinet is worse than this one, and none before it is as bad.
+pub spec fn is_first_worst(position: Position, cabinet: [Example], raised: Example) -> Bool {
+  conflicts(position, raised)
+    and cabinet.find(raised) is some(place)
+    and every at, other in cabinet {
+      if conflicts(position, other) {
+        if at < place {
+          is_worse(position, raised, other)
+        } else {
+          not is_worse(position, other, raised)
+        }
+      }
+    }
 }
 
 fn Position.misjudges(self, example: Example) -> Bool {
@@ -62,6 +90,9 @@ pub fn Position.most_embarrassing(self, cabinet: [Example]) -> Example? {
     }
   }
 
+  // A tie goes to the case that's first in the cabinet.
+  claim if result is some(raised) { is_first_worst(self, cabinet, raised) }
+
   // He never nags about a case on which the student and the definition agree.
   claim if result is some(raised) {
     @rulings.get(raised.name) != @definition.admits(raised.features)
@@ -73,6 +104,11 @@ pub fn Position.most_embarrassing(self, cabinet: [Example]) -> Example? {
 // Examples that differ in more features than this don't look alike.
 const close_resemblance = 2
 
+// The student's ruling on the example goes the other way from how the definition treats `raised`.
+spec fn is_opposed(position: Position, example: Example, raised: Example) -> Bool {
+  position.rulings.get(example.name) == not falls_under(raised.features, position.definition)
+}
+
 // The student's ruling on a lookalike, which went the other way from how the definition treats the
 // raised case.
 pub fn Position.precedent(self, cabinet: [Example], raised: Example) -> Ruling? {
@@ -80,7 +116,24 @@ pub fn Position.precedent(self, cabinet: [Example], raised: Example) -> Ruling? 
     @rulings.get(cited.example.name) == cited.counts and cited.counts != @admits(raised)
   }
 
-  opposed = @rulings_on(cabinet).filter(ruling => ruling.counts != @admits(raised))
-  nearest = try opposed.min_by(ruling => raised.differences(ruling.example).size)
-  if raised.differences(nearest.example).size <= close_resemblance { nearest } else { none }
+  // He cites one just when such an example differs from the case in at most two features.
+  claim (result is not none) == any example in cabinet {
+    is_opposed(self, example, raised) and distance(raised, example) <= 2
+  }
+
+  // It's the closest, and a tie goes to the first in the cabinet.
+  claim if result is some(cited) {
+    gap = distance(raised, cited.example)
+    gap <= 2 and cabinet.find(cited.example) is some(place) and every at, other in cabinet {
+      if is_opposed(self, other, raised) {
+        if at < place { gap < distance(raised, other) } else { gap <= distance(raised, other) }
+      }
+    }
+  }
+
+  counts = not @admits(raised)
+  opposed = cabinet.filter(example => @ruling(example) == counts)
+  nearest = try opposed.min_by(example => raised.differences(example).size)
+  if raised.differences(nearest).size > close_resemblance { return none }
+  Ruling { example: nearest, counts }
 }
