@@ -1,7 +1,7 @@
 // The record of an exam. Only this module can change it, and only for something the student said.
-import ./definitions { Addition, Definition }
+import ./definitions { Addition, Definition, is_extension }
 import ./examples { Example }
-import ./positions { Position, conflicts }
+import ./positions { Position, conflicts, is_first_worst }
 
 // What a student can say on the record.
 pub type Statement =
@@ -44,8 +44,49 @@ pub fn Exam.new(take cabinet: List<Example>, definition: Definition) -> Exam {
 pub fn Exam.objection(self) -> Example? {
   claim (result is none) == every example in @cabinet { not conflicts(@position, example) }
   claim if result is some(raised) { conflicts(@position, raised) }
+  claim if result is some(raised) { is_first_worst(@position, @cabinet, raised) }
+  claim result == pressed_case(self)
 
   @position.most_embarrassing(@cabinet)
+}
+
+// The case that he's pressing, for the claims.
+pub spec fn pressed_case(exam: Exam) -> Example? {
+  exam.cabinet.first_where(example => is_first_worst(exam.position, exam.cabinet, example))
+}
+
+// The case that a bare yes or no is about.
+spec fn open_case(exam: Exam) -> Example? {
+  pressed = try pressed_case(exam)
+  if exam.moves.last() is some(:rule(example, _)) and example == pressed { none } else { pressed }
+}
+
+// The case that "reverse" is about.
+spec fn case_under_discussion(exam: Exam) -> Example? {
+  if pressed_case(exam) is some(pressed) and exam.position.rulings.has(pressed.name) {
+    return pressed
+  }
+
+  if exam.moves.last() is some(:rule(example, _)) { example } else { none }
+}
+
+// Whether `heard` is what the statement amounts to at this point, where none is a refusal.
+pub spec fn amounts_to(statement: Statement, exam: Exam, heard: Move?) -> Bool {
+  match statement {
+    :definition(definition) => heard == :define(definition)
+    :extension(addition, clause) => {
+      extended = exam.position.definition.extended(addition, clause)
+      is_extension(extended, exam.position.definition, addition, clause)
+        and if extended.is_too_deep() { heard is none } else { heard == :define(extended) }
+    }
+    :ruling(example, counts) => heard == :rule(example, counts)
+    :answer(counts) => heard == open_case(exam).map(asked => Move.rule(asked, counts))
+    :reversal => if case_under_discussion(exam) is some(example) {
+      last_ruling(exam.moves, example.name) is some(ruled) and heard == :rule(example, not ruled)
+    } else {
+      heard is none
+    }
+  }
 }
 
 fn Exam.just_ruled_on(self) -> Example? {
@@ -55,6 +96,8 @@ fn Exam.just_ruled_on(self) -> Example? {
 // The case on which he's waiting for a ruling. When the student has just conceded it, he's waiting
 // for an amendment instead, and a "yes" might only mean "yes, I'll amend it".
 pub fn Exam.question(self) -> Example? {
+  claim result == open_case(self)
+
   raised = try @objection()
   if @just_ruled_on() == raised { none } else { raised }
 }
@@ -73,18 +116,15 @@ fn Exam.reversal(self) -> Move? {
 pub fn Exam.hear(edit self, statement: Statement) -> Move? {
   claim @cabinet == old @cabinet
   claim @moves == if result is some(move) { old @moves + [move] } else { old @moves }
+  claim if result is none { identical(self, old self) }
 
   // What's recorded is what was said.
-  claim match statement {
-    :definition(definition) => result == :define(definition)
-    :extension(addition, clause) => {
-      extended = (old @position).definition.extended(addition, clause)
-      if extended.is_too_deep() { result is none } else { result == :define(extended) }
-    }
-    :ruling(example, counts) => result == :rule(example, counts)
-    :answer(counts) => result == (old self).question().map(asked => Move.rule(asked, counts))
-    :reversal => result is none
-      or (result is some(:rule(example, counts)) and (old @position).ruling(example) == not counts)
+  claim amounts_to(statement, old self, result)
+
+  // A yes, a no or a reversal never rules on a case that neither of them has brought up.
+  claim if statement is :answer(_) | :reversal and result is some(move) {
+    move is :rule(example, counts)
+      and (conflicts(old @position, example) or (old @moves).last() == :rule(example, not counts))
   }
 
   move: Move = match statement {
