@@ -4,10 +4,11 @@ import ./cabinets
 import ./closing
 import ./english
 import ./examiner
-import ./exams { Exam, Statement }
+import ./exams { Exam, Statement, amounts_to }
 import ./features { Topic }
 import ./inputs { Command }
 import ./page { Passage }
+import ./positions { conflicts }
 
 pub type Session {
   topic: Topic,
@@ -17,6 +18,8 @@ pub type Session {
 }
 
 pub fn Session.new(topic: Topic) -> Session {
+  claim result.topic == topic and result.exam is none and not result.has_quit
+
   Session { topic, dialogue: [:examiner(examiner.opening(topic))] }
 }
 
@@ -29,10 +32,55 @@ pub fn Session.opening(self) -> List<Passage> {
 }
 
 pub fn Session.is_over(self) -> Bool {
+  claim result
+    == (@has_quit
+      or (@exam is some(exam)
+        and every example in exam.cabinet { not conflicts(exam.position, example) }))
+
   @has_quit or (@exam is some(exam) and exam.objection() is none)
 }
 
+// Whether `after` is what the statement makes of the exam, which is none before it has begun.
+spec fn is_recorded(statement: Statement, before: Exam?, after: Exam?) -> Bool {
+  earlier = before else {
+    :definition(definition) = statement else return after is none
+    return after is some(exam) and exam.moves == [:define(definition)]
+  }
+
+  exam = after else return false
+  if exam.moves == earlier.moves { return amounts_to(statement, earlier, none) }
+
+  exam.moves.last() is some(move)
+    and exam.moves == earlier.moves + [move]
+    and amounts_to(statement, earlier, move)
+}
+
+spec fn move_count(session: Session) -> Int { session.exam?.moves.size else 0 }
+
 pub fn Session.respond(edit self, line: Str) -> List<Passage> {
+  claim @topic == old @topic
+
+  // Only "quit" quits, and only a statement goes on record, as just what it amounts to.
+  claim if inputs.read(@topic, cabinets.of(@topic), line) returns input {
+    @has_quit == (old @has_quit or input is :command(:quit))
+      and if input is :statement(statement) {
+        is_recorded(statement, old @exam, @exam)
+      } else {
+        identical(@exam, old @exam)
+      }
+  }
+
+  // A line either makes one move, and goes into the dialogue with his reply, or changes neither.
+  claim if result.first() is some(:examiner(reply)) {
+    move_count(self) == move_count(old self) + 1
+      and @dialogue.get((old @dialogue).size) is some(:student(speech))
+      and @dialogue == old @dialogue + [:student(speech), :examiner(reply)]
+  } else {
+    identical(@exam, old @exam)
+      and @dialogue == old @dialogue
+      and every passage in result { passage is :aside(_) }
+  }
+
   match inputs.read(@topic, cabinets.of(@topic), line) {
     :blank => []
     :command(command) => @obey(command)
