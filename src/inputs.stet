@@ -20,6 +20,8 @@ const assents = "yes/y/certainly/of course/obviously"
 const denials = "no/n/certainly not/of course not/obviously not"
 
 pub fn read(topic: Topic, cabinet: [Example], typed: Str) -> Input {
+  claim if result is :statement(:ruling(example, _)) { cabinet.has(example) }
+
   line = words.split(typed)
   whole = line.join(" ")
   if line.is_empty() { return :blank }

@@ -16,6 +16,16 @@ fn show(passages: [Passage]) {
 }
 
 fn main() -> u8 {
+  // He takes no line once the exam is over, and ends it no sooner unless the input runs out.
+  claim before Session.respond(sitting, _) { not sitting.is_over() }
+  claim before Session.transcript(sitting) {
+    sitting.is_over() or last io.Reader.read_line returned none
+  }
+
+  claim if result == 0 {
+    after Session.new(_) returned _ { Session.transcript called }
+  }
+
   options = cli.read<Options>("define") catch e { return cli.report(e) }
   var session = Session.new(options.topic), input = io.stdin()
   show(session.opening())

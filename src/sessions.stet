@@ -16,6 +16,13 @@ pub type Session {
   dialogue: List<Passage>,
   has_quit: Bool = false,
 }
+  claim if @exam is some(exam) { exam.cabinet == cabinets.of(@topic) }
+  // Only the cabinet's examples are ruled on, so listing theirs leaves out no ruling.
+  claim if @exam is some(exam) {
+    every move in exam.moves {
+      if move is :rule(example, _) { exam.cabinet.has(example) }
+    }
+  }
 
 pub fn Session.new(topic: Topic) -> Session {
   claim result.topic == topic and result.exam is none and not result.has_quit
@@ -102,6 +109,8 @@ fn Session.obey(edit self, command: Command) -> List<Passage> {
 }
 
 fn Session.hear(edit self, statement: Statement, line: Str) -> List<Passage> {
+  proved require if statement is :ruling(example, _) { cabinets.of(@topic).has(example) }
+
   edit exam = @exam else return @begin(statement, line)
   before = copy exam.position
   move = exam.hear(statement) else return [:aside(asides.refusal(statement))]
