@@ -18,6 +18,8 @@ type Notebook {
   clauses: List<(Link, Feature)> = [],
   rulings: Map<Text, Bool> = Map(),
   just_ruled_on: Text? = none,
+  wavered_on: Set<Text> = Set(),
+  attempts: Int = 0,
 }
 
 fn Notebook.admits(self, example: Example) -> Bool {
@@ -87,12 +89,68 @@ fn ruling(topic: Topic, name: Str, counts: Bool) -> Text {
   "{name} is{if counts { "" } else { " not" }} a {topic.name}"
 }
 
-// Types a line, checks his reply, and returns the name of the example that he asks about.
-fn checked_reply(edit session: Session, notebook: Notebook, line: Str) -> Text? {
+// The text after the first `start`, as far as the next `end`.
+fn between(text: Str, start: Str, end: Str) -> Text? {
+  (try text.cut_text(start).1).cut_text(end).0
+}
+
+fn items(list: Str) -> List<Text> {
+  list.replace(" and ", ", ").split_text(", ").map(item => "{item}")
+}
+
+fn fact(example: Example, feature: Feature) -> Text {
+  if example.features.has(feature) { feature.present } else { feature.absent }
+}
+
+// His reasons are true of the case, come from the definition, and are enough to settle the verdict.
+fn expect_reasons(topic: Topic, notebook: Notebook, pressed: Example, speech: Str) {
+  given = items(between(speech, ", since it ", ".") else panic("he gave no reasons"))
+  mentioned = notebook.wanted + [notebook.barred] + notebook.clauses.map(((_, feature)) => feature)
+  reasons =
+    topic.features().filter(feature => mentioned.has(feature) and given.has(fact(pressed, feature)))
+  expect reasons.size == given.size
+
+  for other in cabinets.of(topic) {
+    features = pressed.features.filter(feature => reasons.has(feature))
+      + other.features.filter(feature => not reasons.has(feature))
+    expect notebook.admits(Example { ..other, features }) == notebook.admits(pressed)
+  }
+}
+
+// He cites a ruling on the case itself, or else the closest one that goes against the definition.
+fn expect_citation(topic: Topic, notebook: Notebook, asked: Example, speech: Str) {
+  if notebook.rulings.get(asked.name) is some(counts) {
+    expect speech.contains("But you yourself ruled that {ruling(topic, asked.name, counts)}, and")
+    return
+  }
+
+  counts = not notebook.admits(asked)
+  opposed = cabinets.of(topic).filter(other => notebook.rulings.get(other.name) == counts)
+  for gap in 1..=2 {
+    for other in opposed {
+      differing = topic.features().filter(feature => fact(asked, feature) != fact(other, feature))
+      if differing.size != gap { continue }
+
+      expect between(speech, "ruled that ", ".")
+        == "{ruling(topic, other.name, counts)}, and this"
+          + " differs only in that it {differing.map(feature => fact(asked, feature)).join(" and ")}"
+      return
+    }
+  }
+
+  expect not speech.contains("ruled that")
+}
+
+// Types a line, and returns his reply.
+fn reply_to(edit session: Session, line: Str) -> Text {
+  [:examiner(speech), ..] = session.respond(line) else panic("he didn't reply")
+  speech
+}
+
+// Checks his challenge, and returns the name of the example that he asks about.
+fn checked_challenge(session: Session, notebook: Notebook, speech: Str) -> Text? {
   topic = session.topic
   cabinet = cabinets.of(topic)
-  passages = session.respond(line)
-  [:examiner(speech), ..] = passages else panic("he didn't reply")
   expect speech.contains("nothing left") == cabinet.all(example => notebook.fits(example))
   expect speech.count("ruled that ") == notebook.rulings.count(
     (name, counts) => speech.contains("ruled that {ruling(topic, name, counts)}")
@@ -109,6 +167,8 @@ fn checked_reply(edit session: Session, notebook: Notebook, line: Str) -> Text? 
   pressed = try worst
   expect not notebook.fits(pressed)
   expect speech.contains(if notebook.admits(pressed) { "admits it" } else { "excludes it" })
+  expect_reasons(topic, notebook, pressed, speech)
+  if not is_conceded { expect_citation(topic, notebook, pressed, speech) }
   asked?.name
 }
 
@@ -120,15 +180,74 @@ fn checked_ruling(
   name: Str,
   counts: Bool,
 ) -> Text? {
+  speech = reply_to(edit session, line)
+  reaction = speech.cut('\n').0
+  earlier = notebook.rulings.get(name)
+  expect reaction.lower_ascii().contains(ruling(session.topic, name, counts).lower_ascii())
+  expect reaction.starts_with("So you stand by it") == (earlier == counts)
+  expect reaction.contains("after all") == (earlier == not counts)
+
+  if earlier == not counts { notebook.wavered_on.add(name) }
   notebook.rulings[name] = counts
   notebook.just_ruled_on = name
-  checked_reply(edit session, notebook, line)
+  checked_challenge(session, notebook, speech)
 }
 
 // The same, for a definition or a clause that's already in the notebook.
 fn checked_amendment(edit session: Session, edit notebook: Notebook, line: Str) -> Text? {
+  speech = reply_to(edit session, line)
+  expect_thesis(session.topic, notebook, between(speech, "a thing is", "."))
+
+  notebook.attempts += 1
   notebook.just_ruled_on = none
-  checked_reply(edit session, notebook, line)
+  checked_challenge(session, notebook, speech)
+}
+
+// What he says after "a thing is" admits the same examples as the notebook does.
+fn expect_thesis(topic: Topic, notebook: Notebook, said: Text?) {
+  thesis = said else panic("he read nothing back")
+  :statement(:definition(read)) = inputs.read(topic, [], thesis) else panic("he can't read it")
+  expect cabinets.of(topic)
+    .all(example => read.admits(example.features) == notebook.admits(example))
+}
+
+// The final position has each ruling under the right heading, and the result that was earned.
+fn expect_final_position(session: Session, notebook: Notebook) {
+  topic = session.topic
+  cabinet = cabinets.of(topic)
+  printed = session.transcript()
+    .filter_map(passage => if passage is :narration(text) { text + "\n\n" } else { none })
+    .join("")
+  expect_thesis(topic, notebook, between(printed, "student holds that a thing is", "."))
+  expect between(printed, "After ", " attempts")
+    == if notebook.attempts > 1 { "{notebook.attempts}" } else { none }
+
+  for (heading, agrees) in [("has granted:", true), ("to the examiner's face:", false)] {
+    var listed = ""
+    for example in cabinet {
+      counts = notebook.rulings.get(example.name) else continue
+      if (counts == example.counts) == agrees {
+        listed += "\n* {ruling(topic, example.name, counts)}."
+      }
+    }
+
+    expect (between(printed, heading, "\n\n") else "").lower_ascii() == listed.lower_ascii()
+  }
+
+  wavered = between(printed, "ruled both ways on ", ".\n") else ""
+  names = cabinet.map(example => example.name).filter(name => notebook.wavered_on.has(name))
+  expect items(wavered) == items(names.join(", "))
+
+  bullets = cabinet.count(example => notebook.rulings.get(example.name) == not example.counts)
+  expect printed.contains(
+    if notebook.worst(cabinet) is some(worst) {
+      "Result: adjourned. The definition has still to deal with {worst.name}."
+    } else if bullets == 0 {
+      "Result: passed with distinction."
+    } else {
+      "Result: passed, with {bullets} bullet"
+    }
+  )
 }
 
 fn expect_refusal(edit session: Session, line: Str) {
@@ -184,6 +303,8 @@ test "all that he says agrees with the student's notebook" (topic: Topic, steps:
     }
   }
 
+  expect_final_position(session, notebook)
+
   printed = session.transcript().map(passage => passage.layout()).join("").lower_ascii()
   expect Set.of(printed.lines().filter(line => line.starts_with("* ")).map(line => "{line}"))
     == Set.of(
@@ -195,4 +316,27 @@ test "no line makes him panic" (topic: Topic, lines: List<Text>) {
   var session = Session.new(topic)
   for line in lines { _ = session.respond(line).map(passage => passage.layout()) }
   expect not session.transcript().is_empty()
+}
+
+// Drawn steps seldom finish an exam. This student bites every bullet, some after conceding first.
+test "a finished sitting agrees with the notebook too" (
+  topic: Topic,
+  draws: [u8; 3],
+  wavers: List<Bool>,
+) {
+  known = topic.features()
+  drawn = draws.map(draw => known[Int(draw) % known.size])
+  var session = Session.new(topic), notebook = Notebook { wanted: drawn[..2], barred: drawn[2] }
+  _ = checked_amendment(edit session, edit notebook, notebook.definition())
+  while notebook.worst(cabinets.of(topic)) is some(Example { name, counts, .. }) {
+    (concession, defiance) = if counts { ("yes", "no") } else { ("no", "yes") }
+    if wavers.get(notebook.rulings.size) == true {
+      _ = checked_ruling(edit session, edit notebook, concession, name, counts)
+      _ = checked_ruling(edit session, edit notebook, "reverse", name, not counts)
+    } else {
+      _ = checked_ruling(edit session, edit notebook, defiance, name, not counts)
+    }
+  }
+
+  expect_final_position(session, notebook)
 }
