@@ -1,5 +1,6 @@
-// The claims stop at the exam's record. This holds the examiner's sentences against a student's own
-// notebook, which is kept only from what was typed and what he asked aloud.
+// The claims stop short of what he says. This holds the examiner's sentences against a student's
+// own notebook, which is kept only from what was typed, what he asked aloud and the rules in
+// NOTES.md.
 import ./examples { Example }
 import ./features { Feature }
 
@@ -141,9 +142,13 @@ fn expect_citation(topic: Topic, notebook: Notebook, asked: Example, speech: Str
   expect not speech.contains("ruled that")
 }
 
-// Types a line, and returns his reply.
+// Types a line, checks that the prompt suits his reply, and returns that reply.
 fn reply_to(edit session: Session, line: Str) -> Text {
-  [:examiner(speech), ..] = session.respond(line) else panic("he didn't reply")
+  passages = session.respond(line)
+  [:examiner(speech), ..] = passages else panic("he didn't reply")
+  prompt = if passages is [_, :aside(text)] { text } else { "" }
+  expect prompt.contains("Type yes, no") == speech.ends_with("?")
+  expect prompt.contains("type reverse") == speech.ends_with("amended.")
   speech
 }
 
@@ -250,6 +255,19 @@ fn expect_final_position(session: Session, notebook: Notebook) {
   )
 }
 
+// The `position` command gives the definition, and then each ruling in the cabinet's order.
+fn expect_review(edit session: Session, notebook: Notebook) {
+  [:aside(review)] = session.respond("position") else panic("there was no review")
+  topic = session.topic
+  expect_thesis(topic, notebook, between(review, "A thing is", "."))
+
+  ruled = cabinets.of(topic).filter_map(example => {
+    "* {ruling(topic, example.name, try notebook.rulings.get(example.name))}".lower_ascii()
+  })
+
+  expect review.lines()[1..].map(line => line.cut_text(". It ").0.lower_ascii()) == ruled
+}
+
 fn expect_refusal(edit session: Session, line: Str) {
   speeches = session.dialogue.size
   expect session.respond(line) is [:aside(_)]
@@ -303,6 +321,7 @@ test "all that he says agrees with the student's notebook" (topic: Topic, steps:
     }
   }
 
+  expect_review(edit session, notebook)
   expect_final_position(session, notebook)
 
   printed = session.transcript().map(passage => passage.layout()).join("").lower_ascii()
