@@ -53,19 +53,49 @@ doubt. Your definition means what he reads back, so check it.
   `or`, as in `bread with meat, cheese, or a filling`.
 
 ## What's proved
+The proofs start from what he took your line to be, and stop before his choices are put into words.
+They cover the calls that return, so they don't rule out a crash.
+
+**Definitions**
+- A definition admits just what its `and`, `or`, `not` and `unless` say, and a clause that you add
+  applies to the whole of it.
+- The features that he picks as reasons are just those that count toward the definition's verdict,
+  each once. They're enough: anything that shares them gets the same verdict.
+
+**His search**
 - The case that he picks conflicts with your definition: it goes against your ruling on that case
   or, if you've given none, against his own view.
 - He picks a contradiction of your own ruling if there is one, and among cases of the same kind, one
-  that he's surest of.
+  that he's surest of. A tie goes to the first in the cabinet.
 - His search comes up empty exactly when no case in the cabinet conflicts.
+- He finds a precedent exactly when you've ruled the other way on an example that differs in at most
+  two features. It's the closest such example, and a tie goes to the first in the cabinet.
+
+**The record**
 - The rulings on record are just your latest ones on each example. An amendment adds or removes none.
-- The rulings that are selected for the final position are all of those on record for the cabinet's
-  examples, and no others. A precedent is on record too.
+- A bare yes or no rules on the case that he's pressing, and is refused if you've just ruled on that.
+- `reverse` turns the ruling that he's holding against you, or else the one that you've just given,
+  and is refused only if there's neither.
+- A definition is always recorded once he has read it. After the first one, so is a ruling by name,
+  and so is a clause unless it nests too deeply.
+- The rulings that are selected for the final position are all of those on record and no others, in
+  the cabinet's order.
+
+**The sitting**
+- A line either adds one move to the record and one exchange to the dialogue, or changes neither.
+  A command, or a line that he refuses, changes neither.
+- He takes no more lines once you've quit or nothing in your topic's cabinet conflicts, and he
+  doesn't close the exam any sooner unless the input ends. If the input can't be read, the program
+  stops with an error and no dialogue.
 
 ## What's only tested
-- Reading your lines, and working out what a definition admits. The proofs take both as given.
-  Generated lines are compared with what they were built to mean, and his reading is typed back in.
-- Which case a bare yes, no or reverse refers to.
-- Putting his choices and the record into sentences. Generated sittings are compared with a
-  notebook that's kept separately.
-- The cabinets: each has a perfect answer, and some definition fits any rulings.
+- Reading your lines. Generated lines are compared with what they were built to mean.
+- That typing his reading back gives the same definition. That's tried on generated definitions in
+  every topic, on every pair of features, and at the deepest nesting that he accepts.
+- Counting how deeply a definition nests, which the proofs take as given.
+- Putting his choices and the record into sentences, and printing them. Generated sittings are
+  compared with a notebook that's kept separately, for the case that he asks about, his reasons and
+  precedents, the `position` command and the final position. His remarks on how an amendment compares
+  with earlier ones are only tested by examples.
+- The cabinets: their examples all differ, each has a perfect answer, and some definition that you
+  can type fits any rulings.
