@@ -376,6 +376,16 @@ test "a list's last comma makes no difference, wherever the list stands" (draws:
   }
 }
 
+test "neither denies the middle of its list too" {
+  expect reading(:sandwich, "bread that is neither hot, sweet{each("", ",")} nor wrapped")
+    == "has bread and is not hot and is not sweet and is not wrapped"
+}
+
+test "nor stays with its neither" {
+  expect reading(:sandwich, "either wrapped or neither hot nor sweet")
+    == "is wrapped or (is not hot and is not sweet)"
+}
+
 // How a definition was put together, by lines and by added clauses.
 type Recipe =
   | feature(u8)
