@@ -386,6 +386,38 @@ test "nor stays with its neither" {
     == "is wrapped or (is not hot and is not sweet)"
 }
 
+table NorSeparator | text: Str {
+  comma            | ","
+  plain_nor        | "nor"
+  comma_nor        | ", nor"
+}
+
+test "neither excludes each item of its list, wherever that stands" (
+  topic: Topic,
+  draws: [u8; 3],
+  middle: List<(NorSeparator, u8)>,
+) {
+  known = plain_names(topic)
+  (head, first, last) = (pick(known, draws[0]), pick(known, draws[1]), pick(known, draws[2]))
+  for link in ["", "with"] {
+    var text = "neither {link} {first.text}", parts: List<Definition> = [:negated(first.meant)]
+    for (separator, draw) in middle {
+      item = pick(known, draw)
+      text += " {separator.text} {link} {item.text}"
+      parts.push(:negated(item.meant))
+    }
+
+    text += " nor {link} {last.text}"
+    meant = conjunction(parts + [:negated(last.meant)])
+    expect_meaning(topic, text, meant)
+    expect_meaning(topic, "not {text}", :negated(meant))
+    expect_meaning(topic, "{head.text}, {text}", conjunction([head.meant, meant]))
+    for opening in ["", "either", "with"] {
+      expect_meaning(topic, "{opening} {head.text} or {text}", :any_of([head.meant, meant]))
+    }
+  }
+}
+
 // How a definition was put together, by lines and by added clauses.
 type Recipe =
   | feature(u8)
