@@ -31,6 +31,7 @@ pub fn parse_clause(topic: Topic, line: [Text]) -> Definition {
 
 fn read_tokens(topic: Topic, line: [Text]) -> List<Token> {
   var found = tokens.read(topic, line) catch e { fail Problem.unknown_word(e.word) }
+  phrasing.spell_out_nors(edit found)
   phrasing.resolve_commas(edit found)
   if phrasing.has_unclear_human(found) { fail Problem.unclear_human }
   found
@@ -88,7 +89,7 @@ fn Parser.series(edit self, joint: Joint) -> Definition {
 fn Parser.term(edit self, is_denied: Bool) -> Definition {
   max_depth 2 * max_groups
 
-  if @eat(:negation) { return :negated(@term(is_denied: true)) }
+  if @eat(:negation) { return @denial() }
 
   if @eat(:either) {
     needs_or = @previous().words is ["either"]  // "With" and "without" can do without one.
@@ -109,6 +110,18 @@ fn Parser.term(edit self, is_denied: Bool) -> Definition {
   }
 
   @adjacent_features(is_denied)
+}
+
+// What follows a "not" or the like. "Neither hot nor sweet" is all one term.
+fn Parser.denial(edit self) -> Definition {
+  takes_nor = @previous().words is ["neither"]
+  var parts: List<Definition> = [:negated(@term(is_denied: true))]
+  while takes_nor and @tokens.get(@at) is some(next) and next.is_nor() {
+    @at += 2
+    parts.push(:negated(@term(is_denied: true)))
+  }
+
+  conjunction(parts)
 }
 
 // Features side by side make one term, as in "two slices of bread". A denial takes only the first

@@ -42,6 +42,32 @@ fn is_joining(token: Token) -> Bool {
     or token.words.last() is some("either" | "neither" | "nor")
 }
 
+const nor: List<Text> = ["nor"]
+
+// Reads "neither hot, sweet nor wrapped" as "neither hot nor sweet nor wrapped".
+pub fn spell_out_nors(edit line: List<Token>) {
+  var backward = List<Token>(), is_nor_next = false, outer = List<Bool>()
+  while line.pop() is some(token) {
+    match token.kind {
+      :comma if is_nor_next => {
+        backward.push(Token { kind: :negation, words: nor })
+        backward.push(Token { kind: :joint(:tight_and), words: nor })
+        continue
+      }
+      :joint(_) => is_nor_next = token.is_nor()
+      :negation | :unless => is_nor_next = false
+      :close => outer.push(replace(edit is_nor_next, false))
+      :open => is_nor_next = outer.pop() == true
+      :comma | :either | :feature(_, _) => {}
+    }
+
+    backward.push(token)
+  }
+
+  backward.reverse()
+  line = backward
+}
+
 // A comma in a list stands for the next joining word, as in "hot, sweet or wrapped".
 pub fn resolve_commas(edit line: List<Token>) {
   var next = Joint.tight_and, outer = List<Joint>()

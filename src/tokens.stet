@@ -8,6 +8,9 @@ pub data Token {
   rest: [Text] = [],     // the rest of the line
 }
 
+// "Nor" makes two tokens: "and", and then "not".
+pub fn Token.is_nor(self) -> Bool { @words.has("nor") }
+
 pub type Kind =
   | feature(Feature, is_present: Bool)
   | joint(Joint)
