@@ -418,6 +418,13 @@ test "neither excludes each item of its list, wherever that stands" (
   }
 }
 
+test "a second without doesn't cancel the first" {
+  expect reading(:chair, "a seat without arms or without wheels")
+    == "can be sat on and (has no arms or has no wheels)"
+  expect reading(:chair, "a seat without wheels or with a back")
+    == "can be sat on and (has no wheels or has a back)"
+}
+
 // How a definition was put together, by lines and by added clauses.
 type Recipe =
   | feature(u8)
