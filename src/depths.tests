@@ -21,6 +21,7 @@ test "he accepts his own reading of a long run of denials" {
 // Ways to put a line one level further down.
 table Wrapping | before: Str   | after: Str {
   denial       | "not ("       | ")"
+  lack         | "without ("   | ")"
   condition    | "hot and ("   | ")"
   alternative  | "("           | ") or sweet"
   rule         | "("           | ") unless meat"

@@ -425,6 +425,32 @@ test "a second without doesn't cancel the first" {
     == "can be sat on and (has no wheels or has a back)"
 }
 
+table Sign    | text: Str     | is_denial: Bool {
+  having      | "with"        | false
+  without     | "without"     | true
+  with_no     | "with no"     | true
+  no          | "no"          | true
+  that_is_not | "that is not" | true
+}
+
+test "an alternative that has its own with or denial means just what it says" (
+  topic: Topic,
+  draws: [u8; 2],
+  others: List<(Sign, Phrase)>,
+) {
+  (head, first) = (pick(plain_names(topic), draws[0]), pick(plain_names(topic), draws[1]))
+  for (opening, meant) in [("with", first.meant), ("without", Definition.negated(first.meant))] {
+    var line = "{head.text} {opening} {first.text}", parts: List<Definition> = [meant]
+    for (sign, phrase) in others {
+      other = phrase.said(topic)
+      line += " or {sign.text} {other.text}"
+      parts.push(if sign.is_denial { :negated(other.meant) } else { other.meant })
+    }
+
+    expect_meaning(topic, line, :all_of([head.meant, disjunction(parts)]))
+  }
+}
+
 // How a definition was put together, by lines and by added clauses.
 type Recipe =
   | feature(u8)
