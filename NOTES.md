@@ -9,6 +9,8 @@
 - **Where does an "or" belong once a denial has stopped?** Where it would if "and" had been typed at
   the stop. So "bread without meat that is hot or cheese" is "(bread, no meat and hot) or cheese", and
   "with no meat" goes the same way. But "either" always keeps its "or".
+- **Does "without" deny an alternative that has its own "with" or denial?** No, since that would turn
+  it into its opposite. "A seat without arms or without wheels" is a seat that lacks one or the other.
 - **Is a phrase "straight after" an opening list if a comma comes first?** Yes, so "meat or cheese,
   in a bun" needs the bun, unless a later "or" makes that comma part of the list. The list may also
   start with "either" or "with".

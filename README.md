@@ -45,7 +45,8 @@ doubt. Your definition means what he reads back, so check it.
 - A denial covers the next feature, and those that are directly beside it or tied to it by `of`, as
   in `not two slices of bread`. Articles don't count. It stops at any other word, and before a
   feature that starts with `between`, `for`, `at`, `made` or `designed`. What follows is one more
-  condition. A denied bracket, and the alternatives after `without`, are denied whole.
+  condition. A denied bracket, and the alternatives after `without`, are denied whole. Those end
+  before one that has its own `with` or denial, as in `without arms or without wheels`.
 - If a definition opens with a list of single features joined by `or`, a phrase straight after it
   that starts with `between`, `in` or `on` applies to all of them, as in
   `a sandwich is meat or cheese in a bun`. That doesn't go for a clause that you add.

@@ -87,11 +87,12 @@ fn Parser.series(edit self, joint: Joint) -> Definition {
 }
 
 fn Parser.term(edit self, is_denied: Bool) -> Definition {
-  max_depth 2 * max_groups
+  max_depth 4 * max_groups  // "Without (" is four tokens.
 
   if @eat(:negation) { return @denial() }
 
   if @eat(:either) {
+    is_without = is_denied and @previous().words is ["without"]
     needs_or = @previous().words is ["either"]  // "With" and "without" can do without one.
     var first = @term(is_denied)
     if needs_or and @is_between_features() {
@@ -99,7 +100,10 @@ fn Parser.term(edit self, is_denied: Bool) -> Definition {
     }
 
     var parts: List<Definition> = [first]
-    while @eat(:joint(:tight_or)) { parts.push(@term(is_denied)) }
+    while not (is_without and phrasing.has_own_sign(@tokens, @at + 1)) and @eat(:joint(:tight_or)) {
+      parts.push(@term(is_denied))
+    }
+
     return disjunction(parts)
   }
 

@@ -14,6 +14,13 @@ fn ends_phrase(line: [Token], at: Int) -> Bool {
   not (line.get(at + 1) is some(next) and continues_phrase(next))
 }
 
+// Whether the alternative that starts here says for itself if it's wanted, and so isn't denied by
+// an earlier "without".
+pub fn has_own_sign(line: [Token], at: Int) -> Bool {
+  token = line.get(at) else return false
+  token.kind is :negation or token.words is ["with" | "without"]
+}
+
 // Whether the line mentions a human who might not be the thing that's being defined.
 pub fn has_unclear_human(line: [Token]) -> Bool {
   for at, token in line {

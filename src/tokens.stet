@@ -57,7 +57,7 @@ fn vocabulary(topic: Topic) -> List<Phrase> {
   known += phrases("not/no/neither/lacks/lacking", [:negation])
   known += phrases("nor/, nor", [:joint(:tight_and), :negation])
   known += phrases("either/with", [:either])
-  known += phrases("without", [:negation, :either])
+  known += phrases("without", [:either, :negation, :either])  // That is, "with none of".
   known += phrases(exceptions, [:unless]) + after_pause(exceptions, [:unless])
   known += phrases(",", [:comma]) + phrases("(", [:open]) + phrases(")", [:close])
   for feature in topic.features() {
