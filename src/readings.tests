@@ -451,6 +451,32 @@ test "an alternative that has its own with or denial means just what it says" (
   }
 }
 
+const which_or = `Which "or" goes with that "either"? Put each side in brackets.`
+
+test "either keeps its or after a long first alternative" {
+  expect reading(:sandwich, "edible and either bread and meat or a filling")
+    == "is edible and ((has bread and has meat) or has a filling)"
+  expect reading(:sandwich, "edible and either bread, or a filling")
+    == "is edible and (has bread or has a filling)"
+}
+
+test "he asks about an either that has no or of its own" {
+  line = each(
+    "either bread with meat or a bun with cheese",
+    "either without meat or wrapped",
+    "either bread unless hot, or wrapped",
+    "(either bread) or wrapped",
+    "either bread",
+  )
+  expect reading(:sandwich, line) == which_or
+}
+
+test "either may share its or with a bracket or a with that follows it directly" {
+  alternatives = each("(meat or cheese)", "with meat or cheese", "with meat or with cheese")
+  expect reading(:sandwich, "bread either {alternatives}, and hot or sweet")
+    == "has bread and (has meat or has cheese) and (is hot or is sweet)"
+}
+
 // How a definition was put together, by lines and by added clauses.
 type Recipe =
   | feature(u8)
