@@ -19,13 +19,14 @@ test "he accepts his own reading of a long run of denials" {
 }
 
 // Ways to put a line one level further down.
-table Wrapping | before: Str   | after: Str {
-  denial       | "not ("       | ")"
-  lack         | "without ("   | ")"
-  condition    | "hot and ("   | ")"
-  alternative  | "("           | ") or sweet"
-  rule         | "("           | ") unless meat"
-  exception    | "bun unless " | ""
+table Wrapping | before: Str        | after: Str {
+  denial       | "not ("            | ")"
+  lack         | "without ("        | ")"
+  condition    | "hot and ("        | ")"
+  alternative  | "("                | ") or sweet"
+  either       | "either hot, or (" | ")"
+  rule         | "("                | ") unless meat"
+  exception    | "bun unless "      | ""
 }
 
 // Takes turns with the two wrappings.
@@ -43,7 +44,8 @@ test "a definition may nest 100 levels deep in any way, and no deeper" {
   wrappings = [each(Wrapping.all), each(Wrapping.all)]
 
   // "And" inside "and" is all one level, and so is "or" inside "or".
-  if wrappings is [:condition, :condition] | [:alternative, :alternative] { return }
+  if wrappings is [:condition, :condition] { return }
+  if wrappings.all(wrapping => wrapping is :alternative | :either) { return }
 
   line = nested("bread", wrappings, 100)
   :statement(:definition(definition)) = heard(line) else panic("he refused it")

@@ -477,6 +477,39 @@ test "either may share its or with a bracket or a with that follows it directly"
     == "has bread and (has meat or has cheese) and (is hot or is sweet)"
 }
 
+table Condition | text: Str     | is_denial: Bool {
+  plain_and     | "and"         | false
+  comma_and     | ", and"       | false
+  and_not       | "and not"     | true
+  but_not       | "but not"     | true
+  that_is_not   | "that is not" | true
+}
+
+test "what comes before either applies to both of its sides, however long the first is" (
+  topic: Topic,
+  draws: [u8; 3],
+  conditions: List<(Condition, u8)>,
+) {
+  known = plain_names(topic)
+  (head, first, last) = (pick(known, draws[0]), pick(known, draws[1]), pick(known, draws[2]))
+  var start = "{head.text} and either {first.text}", parts: List<Definition> = [first.meant]
+  for (condition, draw) in conditions {
+    next = pick(known, draw)
+    start += " {condition.text} {next.text}"
+    parts.push(if condition.is_denial { :negated(next.meant) } else { next.meant })
+  }
+
+  for joint in ["or", ", or"] {
+    sides = Definition.any_of([conjunction(parts), last.meant])
+    expect_meaning(topic, "{start} {joint} {last.text}", :all_of([head.meant, sides]))
+  }
+
+  // "With" could have a plain "or" too, so there it takes the comma to settle it.
+  sides = Definition.any_of([conjunction(parts + [head.meant]), last.meant])
+  expect_meaning(topic, "{start} with {head.text}, or {last.text}", :all_of([head.meant, sides]))
+  expect reading(topic, "{start} with {head.text} or {last.text}") == which_or
+}
+
 // How a definition was put together, by lines and by added clauses.
 type Recipe =
   | feature(u8)
