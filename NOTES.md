@@ -9,6 +9,9 @@
 - **Where does an "or" belong once a denial has stopped?** Where it would if "and" had been typed at
   the stop. So "bread without meat that is hot or cheese" is "(bread, no meat and hot) or cheese", and
   "with no meat" goes the same way. But "either" always keeps its "or".
+- **Whose is the "or" in "either bread with meat or a bun"?** He asks for brackets. He could give it
+  to "either", but "either bread with meat or cheese, or wrapped" needs it to go to "with". Only a
+  "with" or a bracket straight after "either" shares its "or", as in "either with meat or with cheese".
 - **Does "without" deny an alternative that has its own "with" or denial?** No, since that would turn
   it into its opposite. "A seat without arms or without wheels" is a seat that lacks one or the other.
 - **Is a phrase "straight after" an opening list if a comma comes first?** Yes, so "meat or cheese,

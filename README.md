@@ -52,6 +52,9 @@ doubt. Your definition means what he reads back, so check it.
   `a sandwich is meat or cheese in a bun`. That doesn't go for a clause that you add.
 - A list of three or more single features means the same with or without a comma before its last
   `or`, as in `bread with meat, cheese, or a filling`.
+- The first side of an `either` runs as far as its `or`, as in
+  `edible and either bread and meat or a filling`. He refuses an `either` that's left with no `or`,
+  as in `either bread with meat or a bun`, where `with` takes it.
 
 ## What's proved
 The proofs start from what he took your line to be, and stop before his choices are put into words.

@@ -52,6 +52,8 @@ pub fn explain(confusion: Confusion) -> Text {
     :bad_definition(:unknown_word(word)) =>
       "He doesn't know the word \"{printf.replace_control_chars(word)}\". Type features for a list."
     :bad_definition(:unclear_human) => `Who is the human? Say "is human" or "has an owner".`
+    :bad_definition(:lone_either) =>
+      `Which "or" goes with that "either"? Put each side in brackets.`
     :bad_definition(:missing_feature) =>
       "A feature is missing from that definition. Type features for a list."
     :bad_definition(:unmatched_bracket) => "One of those brackets has no partner."

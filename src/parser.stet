@@ -8,12 +8,13 @@ import ./tokens { Joint, Kind, Token }
 pub type Problem =
   | unknown_word(Text)
   | unclear_human
+  | lone_either
   | missing_feature
   | unmatched_bracket
   | too_deep
 
-// The `max_depth` limits below only protect the stack. They leave room for his reading of the
-// deepest definition, which can have a bracket as well as a "not" or an "unless" at each level.
+// The `max_depth` limits that use this only protect the stack. They leave room for his reading of
+// the deepest definition, which can have a bracket as well as a "not" or an "unless" at each level.
 const max_groups = max_levels + 1  // The whole line counts as one.
 
 type Parser { tokens: List<Token>, at: Size = 0 }
@@ -49,10 +50,7 @@ fn Parser.peek(self) -> Kind? { @tokens.get(@at)?.kind }
 
 fn Parser.previous(self) -> Token { @tokens[@at - 1] }
 
-// A term ends at such a place only if a denial has stopped there.
-fn Parser.is_between_features(self) -> Bool {
-  @previous().kind is :feature(_, _) and @peek() is some(:feature(_, _))
-}
+fn Parser.is_at_term(self) -> Bool { @peek() is some(next) and next.starts_term() }
 
 fn Parser.eat(edit self, kind: Kind) -> Bool {
   if @peek() != kind { return false }
@@ -69,7 +67,8 @@ fn Parser.definition(edit self) -> Definition {
 }
 
 fn Parser.series(edit self, joint: Joint) -> Definition {
-  max_depth 4 * max_groups  // Each bracket passes through here once for each kind of joint.
+  // A bracket passes through here once for each kind of joint, and so may an "either" before it.
+  max_depth 8 * max_groups
 
   var parts = List<Definition>()
   loop {
@@ -81,8 +80,7 @@ fn Parser.series(edit self, joint: Joint) -> Definition {
     })
 
     // "Bread without meat" needs no "and".
-    is_implied = @peek() is some(next) and next.starts_term()
-    if not is_implied and not @eat(:joint(joint)) { return joined(joint, parts) }
+    if not @is_at_term() and not @eat(:joint(joint)) { return joined(joint, parts) }
   }
 }
 
@@ -92,28 +90,23 @@ fn Parser.term(edit self, is_denied: Bool) -> Definition {
   if @eat(:negation) { return @denial() }
 
   if @eat(:either) {
+    if @previous().words is ["either"] { return @either(is_denied) }
+
+    // "With" and "without" can do without an "or".
     is_without = is_denied and @previous().words is ["without"]
-    needs_or = @previous().words is ["either"]  // "With" and "without" can do without one.
-    var first = @term(is_denied)
-    if needs_or and @is_between_features() {
-      first = conjunction([first, @adjacent_features(is_denied: false)])
-    }
-
-    var parts: List<Definition> = [first]
-    while not (is_without and phrasing.has_own_sign(@tokens, @at + 1)) and @eat(:joint(:tight_or)) {
-      parts.push(@term(is_denied))
-    }
-
-    return disjunction(parts)
+    first = @term(is_denied)
+    return @alternatives(first, is_denied, is_without)
   }
 
-  if @eat(:open) {
-    inner = @definition()
-    if not @eat(:close) { fail Problem.unmatched_bracket }
-    return inner
-  }
+  if @eat(:open) { @bracketed() } else { @adjacent_features(is_denied) }
+}
 
-  @adjacent_features(is_denied)
+fn Parser.bracketed(edit self) -> Definition {
+  max_depth max_levels  // This many brackets may be open at once.
+
+  inner = @definition()
+  if not @eat(:close) { fail Problem.unmatched_bracket }
+  inner
 }
 
 // What follows a "not" or the like. "Neither hot nor sweet" is all one term.
@@ -126,6 +119,41 @@ fn Parser.denial(edit self) -> Definition {
   }
 
   conjunction(parts)
+}
+
+fn Parser.alternatives(
+  edit self,
+  take first: Definition,
+  is_denied: Bool,
+  is_without: Bool = false,
+) -> Definition {
+  var parts: List<Definition> = [first]
+  while not (is_without and phrasing.has_own_sign(@tokens, @at + 1)) and @eat(:joint(:tight_or)) {
+    parts.push(@term(is_denied))
+  }
+
+  disjunction(parts)
+}
+
+// What follows "either". Its first side runs as far as its "or".
+fn Parser.either(edit self, is_denied: Bool) -> Definition {
+  first = @term(is_denied)
+
+  // In "either with meat or with cheese", the first term has the "or" already.
+  if first is :any_of(_) or @peek() == :joint(:tight_or) { return @alternatives(first, is_denied) }
+
+  var conditions: List<Definition> = [first]
+  loop {
+    for joint in [Joint.tight_or, :loose_or] {
+      if @eat(:joint(joint)) {
+        return disjunction([conjunction(conditions), @series(joint)])
+      }
+    }
+
+    goes_on = @is_at_term() or @eat(:joint(:tight_and)) or @eat(:joint(:loose_and))
+    if not goes_on { fail Problem.lone_either }
+    conditions.push(@term(is_denied: false))
+  }
 }
 
 // Features side by side make one term, as in "two slices of bread". A denial takes only the first

@@ -93,8 +93,15 @@ fn Line.typed(self) -> Text {
 }
 
 test "typing what was read back gives the same definition" (line: Line) {
-  definition = parse(:sandwich, words.split(line.typed()))
-  expect parse(:sandwich, words.split(definition.wording())) == definition
+  // An "either" that has no "or" is refused, but "with" can stand anywhere.
+  for typed in [line.typed(), line.typed().replace("either", "with")] {
+    definition = parse(:sandwich, words.split(typed)) catch Problem.lone_either {
+      expect typed.contains("either")
+      continue
+    }
+
+    expect parse(:sandwich, words.split(definition.wording())) == definition
+  }
 }
 
 test "an unknown word is never skipped" (before: Line, after: Line) {
