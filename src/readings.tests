@@ -326,6 +326,11 @@ test "the last comma doesn't break a list" {
     == "is edible and (is hot or is sweet or is wrapped)"
 }
 
+test "the last comma doesn't break a list that starts a new phrase" {
+  expect reading(:pet, "an animal for company, for food, or a job but not human")
+    == "((is an animal and is kept for company) or is kept for food or has a job) and is not human"
+}
+
 test "any other comma before an or still divides the line" {
   for (left, right) in [
     ("bread with meat", "cheese"),
