@@ -381,6 +381,15 @@ test "a list's last comma makes no difference, wherever the list stands" (draws:
   }
 }
 
+test "a list's last comma makes no difference after another phrase" (topic: Topic, draws: [u8; 4]) {
+  words = draws.map(draw => pick(plain_names(topic), draw).text)
+  for first in new_phrases(topic, draws[3]) {
+    start = "{words[0]} but {words[0]} {first.text}, {words[1]}"
+    end = "or {words[2]} but not {words[3]}"
+    expect reading(topic, "{start}, {end}") == reading(topic, "{start} {end}")
+  }
+}
+
 test "neither denies the middle of its list too" {
   expect reading(:sandwich, "bread that is neither hot, sweet{each("", ",")} nor wrapped")
     == "has bread and is not hot and is not sweet and is not wrapped"
