@@ -101,8 +101,10 @@ fn is_serial_comma(line: [Token], at: Size) -> Bool {
 
   separator = line[first + 1]
   if separator.kind is :comma {
-    // A list may start after "a filling of", but not in the middle of "hot meat".
-    is_first_compound = is_feature(line, first - 1) and line[first].padding.is_empty()
+    // A list may start after "a filling of" or at "for food", but not in the middle of "hot meat".
+    is_first_compound = is_feature(line, first - 1)
+      and line[first].padding.is_empty()
+      and continues_phrase(line[first])
     return not is_first_compound and ends_phrase(line, last)
   }
 
