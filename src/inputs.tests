@@ -42,6 +42,11 @@ test "a question, a hedge or a muddle is never a ruling" {
   }
 }
 
+test "a no that comes with its reason isn't a new definition" {
+  line = each("no its not bread", "no (it has no bread)", "no - has no bread", "No - sweet")
+  expect heard(line) == :unclear(:qualified_answer)
+}
+
 test "a definition may look like an answer or a ruling" {
   expect heard("no bread") == :statement(:definition(defined("not bread")))
   expect heard("Anything with bread is a sandwich") == :statement(:definition(defined("bread")))
