@@ -524,6 +524,32 @@ test "what comes before either applies to both of its sides, however long the fi
   expect reading(topic, "{start} with {head.text} or {last.text}") == which_or
 }
 
+test "an opening no starts a definition only if a feature comes straight after it" (
+  topic: Topic,
+  draws: [u8; 2],
+) {
+  Said { text, meant } = pick(plain_names(topic), draws[0])
+  for line in ["no {text}", "No-{text}", "no ({text})"] {
+    expect_definition(topic, line, :negated(meant))
+  }
+
+  feature = pick(topic.features(), draws[1])
+  var reasons = "its/its not/the/is/has/has no/no/not/lacks/without/unless/and/must be".split('/')
+    .map(start => "{start} {text}")
+  reasons += ["it {feature.present}", "it {feature.absent}", feature.absent]
+  for reason in reasons {
+    for line in ["no {reason}", "no ({reason})"] {
+      expect heard(topic, line) == :unclear(:qualified_answer)
+    }
+  }
+
+  for pause in [", ", ". ", ": ", " - ", "- ", " -", "--", "\t-- "] {
+    for reason in reasons + [text] {
+      expect heard(topic, "No{pause}{reason}") == :unclear(:qualified_answer)
+    }
+  }
+}
+
 // How a definition was put together, by lines and by added clauses.
 type Recipe =
   | feature(u8)
