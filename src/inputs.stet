@@ -4,6 +4,7 @@ import ./examples { Example }
 import ./exams { Statement }
 import ./features { Topic }
 import ./parser
+import ./tokens
 import ./words
 
 pub table Command | spellings: Str {
@@ -50,11 +51,19 @@ pub fn read(topic: Topic, cabinet: [Example], typed: Str) -> Input {
   }
 
   // Otherwise "no it has no bread" would be read as a double negative.
-  if line is ["yes", ..] | ["no", "," | ";" | "?" | "it" | "that" | "not" | "because" | "but", ..] {
+  if line is ["yes", ..] or (line is ["no", ..] and is_reason(topic, line[1..], typed)) {
     return :unclear(:qualified_answer)
   }
 
   read_definition(topic, line)
+}
+
+// Whether what follows an opening "no" explains it, and isn't a feature that it denies.
+fn is_reason(topic: Topic, rest: [Text], typed: Str) -> Bool {
+  if words.has_dash_after(typed, "no") { return true }
+
+  start = rest.find_where(word => word != "(") else return false
+  rest[start] is "?" | "because" or tokens.starts_with_grammar(topic, rest[start..])
 }
 
 fn read_definition(topic: Topic, line: [Text]) -> Input {

@@ -81,12 +81,21 @@ fn without_preamble(topic: Topic, line: [Text]) -> [Text] {
   }
 }
 
+fn longest_phrase(known: [Phrase], line: [Text]) -> Phrase? {
+  matches = known.filter(phrase => line.first_items(phrase.words.size) == phrase.words)
+  matches.max_by(phrase => phrase.words.size)
+}
+
+// Whether the line starts with words that he knows, and that don't name a feature.
+pub fn starts_with_grammar(topic: Topic, line: [Text]) -> Bool {
+  longest_phrase(vocabulary(topic), line) is some(phrase) and phrase.kinds is not [:feature(_, _)]
+}
+
 pub fn read(topic: Topic, line: [Text]) -> List<Token> {
   known = vocabulary(topic)
   var tokens = List<Token>(), rest = without_preamble(topic, line), after_token = rest
   while not rest.is_empty() {
-    matches = known.filter(phrase => rest.first_items(phrase.words.size) == phrase.words)
-    longest = matches.max_by(phrase => phrase.words.size) else fail UnknownWord { word: rest[0] }
+    longest = longest_phrase(known, rest) else fail UnknownWord { word: rest[0] }
     skipped = after_token[..after_token.size - rest.size]
     words = rest[..longest.words.size]
     rest = rest[words.size..]

@@ -29,6 +29,12 @@ pub fn split(line: Str) -> List<Text> {
   words
 }
 
+// Whether the line opens with this word and a dash, which `split` treats as it does a hyphen.
+pub fn has_dash_after(line: Str, opening: Str) -> Bool {
+  plain = line.lower_ascii().words().list().join(" ")
+  [" -", "- ", "--"].any(dash => plain.starts_with("{opening}{dash}"))
+}
+
 pub fn is_article(word: Str) -> Bool { word is "a" | "an" | "the" }
 
 expect split("It's HOT; (open-faced)...") == ["it", "is", "hot", ";", "(", "open", "faced", ")"]
