@@ -47,6 +47,10 @@ test "a no that comes with its reason isn't a new definition" {
   expect heard(line) == :unclear(:qualified_answer)
 }
 
+test "an unfinished sentence isn't a ruling" {
+  expect heard(each("it is a", "It's not the...", "a hot dog is an")) is :unclear(_)
+}
+
 test "a definition may look like an answer or a ruling" {
   expect heard("no bread") == :statement(:definition(defined("not bread")))
   expect heard("Anything with bread is a sandwich") == :statement(:definition(defined("bread")))
