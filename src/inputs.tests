@@ -51,6 +51,21 @@ test "an unfinished sentence isn't a ruling" {
   expect heard(each("it is a", "It's not the...", "a hot dog is an")) is :unclear(_)
 }
 
+test "a ruling that's cut short counts only if what's left is a whole verdict" {
+  topic = each(Topic.all)
+  cabinet = cabinets.of(topic)
+  for subject in cabinet.map(example => example.name) + ["it"] {
+    for verdict in ["is a", "is the", "is not a", "isn't an"] {
+      var line = ""
+      for word in "{subject} {verdict} {topic.name}".words() {
+        line += " {word}"
+        is_whole = word is "is" | "not" | "isn't" or line.ends_with("{verdict} {topic.name}")
+        expect (read(topic, cabinet, line) is :statement(:answer(_) | :ruling(_, _))) == is_whole
+      }
+    }
+  }
+}
+
 test "a definition may look like an answer or a ruling" {
   expect heard("no bread") == :statement(:definition(defined("not bread")))
   expect heard("Anything with bread is a sandwich") == :statement(:definition(defined("bread")))
