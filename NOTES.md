@@ -55,6 +55,7 @@
   before the first definition, and a yes or no with anything but the verdict after it.
 - An opening "no" starts a definition only if a feature comes next, or next inside a bracket, as in
   "no meat". So "no its not bread", "no (it has no bread)" and "no - sweet" are refused.
+- A ruling may stop at "is" or "is not", as in "it is", but "it is a" is unfinished and is refused.
 - Just after a concession he wants an amendment, and doesn't take a bare yes or no as a ruling.
 - `reverse` applies to the ruling that he's holding against you, or else to one that you've just given.
 - He cites a ruling as a precedent if its example differs from the case at hand in at most two features.

@@ -85,6 +85,8 @@ type Verdict { subject: List<Text>, counts: Bool }
 
 // Reads "[yes,] SUBJECT is [a sandwich]" or "[no,] SUBJECT is not [a sandwich]".
 fn read_verdict(topic: Topic, line: [Text]) -> Verdict? {
+  if words.is_article(try line.last()) { return none }
+
   var subject = without_articles(line)
   _ = drop_last(edit subject, topic.name)
   counts = not drop_last(edit subject, "not")
