@@ -1,3 +1,4 @@
+import system { FakeEnv }
 import server/scenarios { becomes_true, run_command, start_command }
 
 // Undoes the wrapping, so that a test can look for a sentence.
@@ -50,6 +51,38 @@ test "however the student leaves, the dialogue is printed without the asides" wi
     expect dialogue.count("STUDENT:") == 2 and not dialogue.contains("[")
     expect dialogue.ends_with("The definition has still to deal with a bowl of soup.")
   })
+}
+
+// Gives its bytes one at a time, and then fails or ends.
+type Keyboard { unread: List<u8>, has_fault: Bool }
+
+Keyboard is Stdin {
+  fn read_into(edit self, edit into: [u8]) -> Stdin.read_into {
+    if @unread.is_empty() {
+      return if @has_fault { :failed(:other) } else { :closed }
+    }
+
+    into[0] = @unread.remove(0)
+    :ok(1)
+  }
+
+  fn read(self, _max_bytes: Int) -> Stdin.read { panic("a Reader uses read_into") }
+  fn open_file(self) -> Stdin.open_file { :stream }
+  fn stat_file(self) -> Stdin.stat_file { :stream }
+}
+
+fn printed_by_main(input: Str, has_fault: Bool) -> Text {
+  start = Console.print.calls.size
+  with Stdin = Keyboard { unread: copy input.bytes, has_fault } {
+    expect main() == if has_fault { 1 } else { 0 }
+  }
+
+  Console.print.calls[start..].map(call => call.args.t).join("\n")
+}
+
+test "the dialogue is printed even if the input fails" with Env = FakeEnv.new() {
+  expect printed_by_main("edible\nno\n", has_fault: true)
+    .contains("* A bowl of soup is not a sandwich.")
 }
 
 test "an exam can be won a clause at a time, and then it ends" with scenarios {
