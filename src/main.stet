@@ -22,9 +22,8 @@ fn main() -> u8 {
     sitting.is_over() or last io.Reader.read_line returned none
   }
 
-  claim if result == 0 {
-    after Session.new(_) returned _ { Session.transcript called }
-  }
+  // However a sitting ends, its dialogue is written up.
+  claim after Session.new(_) returned _ { Session.transcript called }
 
   options = cli.read<Options>("define") catch e { return cli.report(e) }
   var session = Session.new(options.topic), input = io.stdin()

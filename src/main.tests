@@ -85,6 +85,13 @@ test "the dialogue is printed even if the input fails" with Env = FakeEnv.new() 
     .contains("* A bowl of soup is not a sandwich.")
 }
 
+test "after any line, a failed read prints all that the end of the input does"
+    with Env = FakeEnv.new() {
+  lines = ["mustard\n", "edible\n", "no\n", "and bread\n", "yes\n", "reverse\n", "position\n"]
+  input = lines[..each(0..=lines.size)].join("")
+  expect printed_by_main(input, has_fault: true) == printed_by_main(input, has_fault: false)
+}
+
 test "an exam can be won a clause at a time, and then it ends" with scenarios {
   with_program(() => {
     output = sit("pet", "or furry\nanimal\nand alive\nunless human\nand for company\nfurry\n")
