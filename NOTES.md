@@ -59,4 +59,5 @@
 - Just after a concession he wants an amendment, and doesn't take a bare yes or no as a ruling.
 - `reverse` applies to the ruling that he's holding against you, or else to one that you've just given.
 - He cites a ruling as a precedent if its example differs from the case at hand in at most two features.
-- The exam ends as soon as he has nothing left. The end of the input counts as `quit`. Nothing is saved.
+- The exam ends as soon as he has nothing left. The end of the input counts as `quit`. So does
+  input that can't be read, which also gives an error and exit code 1. Nothing is saved.

@@ -89,8 +89,8 @@ They cover the calls that return, so they don't rule out a crash.
 - A line either adds one move to the record and one exchange to the dialogue, or changes neither.
   A command, or a line that he refuses, changes neither.
 - He takes no more lines once you've quit or nothing in your topic's cabinet conflicts, and he
-  doesn't close the exam any sooner unless the input ends. If the input can't be read, the program
-  stops with an error and no dialogue.
+  doesn't close the exam any sooner unless the input ends or fails. However it ends, the dialogue is
+  written up.
 
 ## What's only tested
 - Reading your lines. Generated lines are compared with what they were built to mean.
