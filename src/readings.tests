@@ -432,6 +432,19 @@ test "neither excludes each item of its list, wherever that stands" (
   }
 }
 
+test "nor denies nothing before it unless a denial opened the list" (topic: Topic, draws: [u8; 3]) {
+  known = plain_names(topic)
+  (first, middle, last) = (pick(known, draws[0]), pick(known, draws[1]), pick(known, draws[2]))
+  for (opening, meant) in [
+    ("{first.text}", first.meant),
+    ("(not {first.text})", Definition.negated(first.meant)),
+    ("not {last.text} and {first.text}", Definition.all_of([:negated(last.meant), first.meant])),
+  ] {
+    line = "{opening}, {middle.text}, nor {last.text}"
+    expect_meaning(topic, line, conjunction([meant, middle.meant, :negated(last.meant)]))
+  }
+}
+
 test "a second without doesn't cancel the first" {
   expect reading(:chair, "a seat without arms or without wheels")
     == "can be sat on and (has no arms or has no wheels)"
