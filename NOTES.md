@@ -44,7 +44,7 @@
 - An opening list shares just its phrase, and not a later "or": "meat or cheese in a bun or wrapped"
   admits anything that's wrapped.
 - A comma in a list stands for the next joining word, or for `and` if there's none, or if `with`,
-  `without` or `either` comes first. It stands for `nor` unless a denial comes between them, so
+  `without` or `either` comes first. It stands for `nor` only after the list's last denial, so
   "neither hot, sweet nor wrapped" excludes all three. A `neither` and its `nor`s are one condition.
 - Within a line, a second `unless` is an exception to the exception. A line that starts with `unless`
   adds one more exception to the whole definition.

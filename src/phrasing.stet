@@ -53,26 +53,36 @@ const nor: List<Text> = ["nor"]
 
 // Reads "neither hot, sweet nor wrapped" as "neither hot nor sweet nor wrapped".
 pub fn spell_out_nors(edit line: List<Token>) {
-  var backward = List<Token>(), is_nor_next = false, outer = List<Bool>()
-  while line.pop() is some(token) {
-    match token.kind {
-      :comma if is_nor_next => {
-        backward.push(Token { kind: :negation, words: nor })
-        backward.push(Token { kind: :joint(:tight_and), words: nor })
-        continue
-      }
-      :joint(_) => is_nor_next = token.is_nor()
-      :negation | :unless => is_nor_next = false
-      :close => outer.push(replace(edit is_nor_next, false))
-      :open => is_nor_next = outer.pop() == true
-      :comma | :either | :feature(_, _) => {}
+  commas = commas_for_nor(line)
+  typed = replace(edit line, [])
+  for at, token in take typed {
+    if commas.has(at) {
+      line.push(Token { kind: :joint(:tight_and), words: nor })
+      line.push(Token { kind: :negation, words: nor })
+    } else {
+      line.push(token)
     }
+  }
+}
 
-    backward.push(token)
+// Finds the commas in each list that starts with a denial and whose next joining word is "nor".
+fn commas_for_nor(line: [Token]) -> Set<Int> {
+  var found = Set<Int>(), outer = List<List<Int>?>()
+  var since_denial: List<Int>? = none
+  for at, token in line {
+    match token.kind {
+      :negation => since_denial = List<Int>()
+      :comma => if edit since_denial is some(commas) { commas.push(at) }
+      :joint(_) | :unless => if since_denial.take() is some(commas) and token.is_nor() {
+        found.extend(commas)
+      }
+      :open => outer.push(since_denial.take())
+      :close => if outer.pop() is some(commas) { since_denial = commas }
+      :either | :feature(_, _) => {}
+    }
   }
 
-  backward.reverse()
-  line = backward
+  found
 }
 
 // A comma in a list stands for the next joining word, as in "hot, sweet or wrapped".
