@@ -337,6 +337,27 @@ test "no line makes him panic" (topic: Topic, lines: List<Text>) {
   expect not session.transcript().is_empty()
 }
 
+// Drawn text seldom gets past the first word, so these lines are made of words that he knows.
+test "any jumble of his own words is refused, or is read back so that it can be typed" (
+  topic: Topic,
+  draws: List<u8>,
+) {
+  grammar = "and/or/, or/but/nor/neither/either/with/without/not/no/unless/(/)/,/./is/a/in/anything"
+  features = topic.features().map(feature => feature.synonyms.cut('/').0)
+  known = grammar.split('/').list() + features + [topic.name]
+  jumble = draws.map(draw => known[Int(draw) % known.size])
+  var session = Session.new(topic)
+  for size in 1..=7 {
+    for chunk in jumble.chunks(size) {
+      line = chunk.join(" ")
+      _ = session.respond(line).map(passage => passage.layout())
+      if inputs.read(topic, [], line) is :statement(:definition(read)) {
+        expect inputs.read(topic, [], read.wording()) == :statement(:definition(read))
+      }
+    }
+  }
+}
+
 // Drawn steps seldom finish an exam. This student bites every bullet, some after conceding first.
 test "a finished sitting agrees with the notebook too" (
   topic: Topic,
