@@ -58,7 +58,9 @@ doubt. Your definition means what he reads back, so check it.
 
 ## What's proved
 The proofs start from what he took your line to be, and stop before his choices are put into words.
-They cover the calls that return, so they don't rule out a crash.
+They cover the calls that return. Every index, sum and division in the program's own code is proved
+safe too, apart from the parser's look back at the word that it has just read. Running out of stack or
+memory isn't ruled out, nor is a crash in a library.
 
 **Definitions**
 - A definition admits just what its `and`, `or`, `not` and `unless` say, and a clause that you add

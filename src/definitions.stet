@@ -38,14 +38,16 @@ pub fn Definition.admits(self, thing: [Feature]) -> Bool {
 // A definition may nest this deeply. The parser has room for the wording of any such definition.
 pub const max_levels = 100
 
-pub fn Definition.is_too_deep(self) -> Bool { @levels() > max_levels }
+pub fn Definition.is_too_deep(self) -> Bool { not @fits_in(max_levels) }
 
-fn Definition.levels(self) -> Int {
+fn Definition.fits_in(self, levels: Size) -> Bool {
+  if levels == 0 { return self is :has(_) }
+
   match self {
-    :has(_) => 0
-    :negated(inner) => 1 + inner.levels()
-    :all_of(parts) | :any_of(parts) => 1 + (parts.map(part => part.levels()).max() else 0)
-    :unless(rule, exception) => 1 + max(rule.levels(), exception.levels())
+    :has(_) => true
+    :negated(inner) => inner.fits_in(levels - 1)
+    :all_of(parts) | :any_of(parts) => parts.all(part => part.fits_in(levels - 1))
+    :unless(rule, exception) => rule.fits_in(levels - 1) and exception.fits_in(levels - 1)
   }
 }
 

@@ -44,7 +44,11 @@ const on_absurdity: List<Text> = [
 pub const on_silence = "No definition at all. It is the one position that I have never refuted."
 
 // He varies his words by the length of the record, so the same exam always reads the same.
-fn vary(choices: [Text], moves: [Move]) -> Text { choices[moves.size % choices.size] }
+fn vary(choices: [Text], moves: [Move]) -> Text {
+  require not choices.is_empty()
+
+  choices[moves.size % choices.size]
+}
 
 pub fn opening(topic: Topic) -> Text {
   "Come in, and mind the cabinet. There is only one question, and a child could answer it."

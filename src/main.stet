@@ -1,3 +1,5 @@
+must only panic explicitly
+
 import cli
 import io
 import ./features { Topic }

@@ -48,7 +48,9 @@ fn parse_tokens(take found: List<Token>) -> Definition {
 
 fn Parser.peek(self) -> Kind? { @tokens.get(@at)?.kind }
 
-fn Parser.previous(self) -> Token { @tokens[@at - 1] }
+fn Parser.previous(self) -> Token {
+  @tokens.get(@at - 1) else panic("a token has just been eaten")
+}
 
 fn Parser.is_at_term(self) -> Bool { @peek() is some(next) and next.starts_term() }
 

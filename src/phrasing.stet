@@ -10,7 +10,7 @@ pub fn continues_phrase(token: Token) -> Bool {
     and token.words is not ["between" | "for" | "at" | "made" | "designed" | "kept", ..]
 }
 
-fn ends_phrase(line: [Token], at: Int) -> Bool {
+fn ends_phrase(line: [Token], at: Size) -> Bool {
   not (line.get(at + 1) is some(next) and continues_phrase(next))
 }
 
@@ -32,6 +32,8 @@ pub fn has_unclear_human(line: [Token]) -> Bool {
 
 // Whether this feature is a whole phrase, alone or after "is" or "not".
 fn describes_thing(line: [Token], at: Size) -> Bool {
+  require at < line.size
+
   if not ends_phrase(line, at) { return false }
 
   if line[at].padding.last_where(word => not is_article(word)) is some(word) { return word == "is" }
@@ -104,6 +106,8 @@ pub fn resolve_commas(edit line: List<Token>) {
 
 // Whether this is the ", or" in a list of three or more single features.
 fn is_serial_comma(line: [Token], at: Size) -> Bool {
+  require at < line.size
+
   if line[at].words is not [",", "or"] { return false }
 
   (first, middle, last) = (at - 3, at - 1, at + 1)
@@ -125,7 +129,7 @@ fn is_serial_comma(line: [Token], at: Size) -> Bool {
 }
 
 // Whether this feature is neither denied nor joined to another condition.
-fn is_whole_alternative(line: [Token], at: Int) -> Bool {
+fn is_whole_alternative(line: [Token], at: Size) -> Bool {
   previous = line.get(at - 1)?.kind
   if previous is some(:feature(_, _) | :negation | :close | :joint(:tight_and)) { return false }
 
