@@ -91,8 +91,9 @@ memory isn't ruled out, nor is a crash in a library.
 - A line either adds one move to the record and one exchange to the dialogue, or changes neither.
   A command, or a line that he refuses, changes neither.
 - He takes no more lines once you've quit or nothing in your topic's cabinet conflicts, and he
-  doesn't close the exam any sooner unless the input ends or fails. However it ends, the dialogue is
-  written up.
+  doesn't close the exam any sooner unless the input ends or fails. In each of those cases, the
+  dialogue is written up.
+- Once you've given a definition, the dialogue has every speech on record, in order, and no others.
 
 ## What's only tested
 - Reading your lines. Generated lines are compared with what they were built to mean.
@@ -101,7 +102,7 @@ memory isn't ruled out, nor is a crash in a library.
 - Counting how deeply a definition nests, which the proofs take as given.
 - Putting his choices and the record into sentences, and printing them. Generated sittings are
   compared with a notebook that's kept separately, for the case that he asks about, his reasons and
-  precedents, the `position` command and the final position. His remarks on how an amendment compares
-  with earlier ones are only tested by examples.
+  precedents, the `position` command and the final position. Others check your words in the
+  dialogue, and his remarks on how an amendment compares with earlier ones.
 - The cabinets: their examples all differ, each has a perfect answer, and some definition that you
   can type fits any rulings.

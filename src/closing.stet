@@ -7,6 +7,8 @@ import ./page { Passage }
 import ./positions { Ruling }
 
 pub fn final_position(topic: Topic, exam: Exam) -> List<Passage> {
+  claim every passage in result { passage is :heading(_) | :narration(_) }
+
   var paragraphs: List<Text> = [journey(topic, exam)]
   rulings = exam.position.rulings_on(exam.cabinet)
   agreed = rulings.filter(ruling => ruling.counts == ruling.example.counts)

@@ -145,6 +145,17 @@ fn spoken(statement: Statement, line: Str) -> Text {
 
 // The printed dialogue, which ends with the student's position.
 pub fn Session.transcript(self) -> List<Passage> {
+  // Every speech comes after the title, in order, and none is added.
+  claim if @exam is not none {
+    result.size > @dialogue.size and every at, passage in result {
+      if 1 <= at <= @dialogue.size {
+        passage == @dialogue[at - 1]
+      } else {
+        passage is :heading(_) | :narration(_)
+      }
+    }
+  }
+
   exam = @exam else return [:examiner(examiner.on_silence)]
   title = Passage.heading("ON THE {@topic.name.upper_ascii()}: A DIALOGUE")
   [title] + @dialogue + closing.final_position(@topic, exam)

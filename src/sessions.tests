@@ -331,6 +331,52 @@ test "all that he says agrees with the student's notebook" (topic: Topic, steps:
     )
 }
 
+type Turn = define(u8) | answer(Bool)
+
+// Each definition is one feature, so that it's plain when one is repeated and what it admits.
+test "he remembers truly what each of them has said" (topic: Topic, turns: List<Turn>) {
+  cabinet = cabinets.of(topic)
+  known = topic.features()
+  var session = Session.new(topic), dialogue: List<Passage> = [session.opening()[0]]
+  var tried = List<Feature>(), pressed: Example? = none, is_asking = false
+  for turn in [Turn.define(0)] + turns {
+    if turn is :answer(_) and not is_asking { continue }
+
+    line: Text = match turn {
+      :define(draw) => {
+        tried.push(known[Int(draw) % known.size])
+        "It {tried[tried.size - 1].present}."
+      }
+      :answer(counts) => if counts { "Yes." } else { "No." }
+    }
+
+    speech = reply_to(edit session, line)
+    dialogue += [:student(line), :examiner(speech)]
+
+    (earlier, latest) = (tried[..tried.size - 1], tried[tried.size - 1])
+    expect speech.contains("tried that already") == (turn is :define(_) and earlier.has(latest))
+
+    asked = cabinet.first_where(example => speech.ends_with("s {example.name} a {topic.name}?"))
+    is_asking = asked is not none
+    raised = asked else continue
+    if not speech.contains("you yourself ruled") {
+      replaced = if turn is :define(_) { earlier.last() else latest } else { latest }
+      expect speech.contains("Your last one did not")
+        == (raised.features.has(replaced) != raised.features.has(latest))
+      expect speech.contains("does not dispose of") == (asked == pressed)
+    }
+
+    pressed = asked
+  }
+
+  printed = session.transcript()
+  expect printed.filter(passage => passage is :examiner(_) | :student(_)) == dialogue
+
+  opening = "The student came in holding that a thing is a {topic.name} when it {known[0].present}."
+  expect printed.any(passage => passage is :narration(text) and text.starts_with(opening))
+    == (tried.size > 1)
+}
+
 test "no line makes him panic" (topic: Topic, lines: List<Text>) {
   var session = Session.new(topic)
   for line in lines { _ = session.respond(line).map(passage => passage.layout()) }
