@@ -20,6 +20,13 @@
 - **Is "meat or cheese, or a filling" a list of three?** Yes, unless its first or last feature belongs
   to a longer alternative, as in "bread with meat or cheese, or a filling in a bun". "Meat, cheese, or
   a filling" is a list whatever phrase follows it.
+- **Should "no back or arms" exclude both?** It doesn't, since a denial stops at a joining word, so
+  "a seat with no back or arms" admits an armchair. It could be read as "without back or arms" is.
+- **Should "can" and "doesn't have to" make a feature optional?** They don't: "can have arms" requires
+  them, and "doesn't have to have arms" forbids them. He could refuse such lines.
+- **Do "own" and "living" always name a feature?** Yes, so "has its own cage" requires an owner, and
+  "not living in a house" is "not alive, and in the house". He could skip "its own" and "living in".
+- **Should Ctrl-C print the dialogue?** It doesn't. It ends the program at once, unlike `quit`.
 
 ## Rules that must always hold
 1. Every case that he raises really conflicts with my definition: it goes against my own ruling on
