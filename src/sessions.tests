@@ -39,7 +39,8 @@ fn Notebook.admits(self, example: Example) -> Bool {
 
 // How deeply the definition nests. Its exceptions stay at the end until an "or" encloses them.
 fn Notebook.levels(self) -> Int {
-  var levels = 1, outermost = Link.instead, has_exception = true
+  var levels = 0, outermost: Link? = none, has_exception = true
+  if @wanted.size > 1 { (levels, outermost) = (1, Link.instead) }
   for (link, _) in @clauses {
     if link is :barring {
       has_exception = true
@@ -274,7 +275,7 @@ fn expect_refusal(edit session: Session, line: Str) {
   expect session.dialogue.size == speeches
 }
 
-test "all that he says agrees with the student's notebook" (topic: Topic, steps: List<Step>) {
+fn expect_agreement(topic: Topic, steps: [Step]) {
   cabinet = cabinets.of(topic)
   known = topic.features()
   var session = Session.new(topic), notebook = Notebook { wanted: [known[0]], barred: known[1] }
@@ -329,6 +330,15 @@ test "all that he says agrees with the student's notebook" (topic: Topic, steps:
     == Set.of(
       notebook.rulings.map((name, counts) => "* {ruling(topic, name, counts).lower_ascii()}.")
     )
+}
+
+test "all that he says agrees with the student's notebook" (topic: Topic, steps: List<Step>) {
+  expect_agreement(topic, steps)
+}
+
+test "he and the notebook agree on which clause is one too deep" {
+  links = each([Link.instead, :also], [Link.also, :instead])
+  expect_agreement(:chair, List.filled_by(101, at => Step.add(links[at % 2], 0)))
 }
 
 type Turn = define(u8) | answer(Bool)
