@@ -39,19 +39,28 @@ fn Notebook.admits(self, example: Example) -> Bool {
 
 // How deeply the definition nests. Its exceptions stay at the end until an "or" encloses them.
 fn Notebook.levels(self) -> Int {
-  var levels = 0, outermost: Link? = none, has_exception = true
+  var levels = 0, outermost: Link? = none, exceptions = 1
   if @wanted.size > 1 { (levels, outermost) = (1, Link.instead) }
   for (link, _) in @clauses {
     if link is :barring {
-      has_exception = true
-    } else if link is :instead and has_exception {
-      (levels, outermost, has_exception) = (levels + 2, link, false)
+      exceptions += 1
+    } else if link is :instead and exceptions > 0 {
+      (levels, outermost, exceptions) = (with_exceptions(levels, exceptions) + 1, link, 0)
     } else if link != outermost {
       (levels, outermost) = (levels + 1, link)
     }
   }
 
-  if has_exception { levels + 1 } else { levels }
+  with_exceptions(levels, exceptions)
+}
+
+// "Unless" adds a level. Several exceptions are a run of "or", which is a level below it.
+fn with_exceptions(levels: Int, exceptions: Int) -> Int {
+  match exceptions {
+    0 => levels
+    1 => levels + 1
+    else => max(levels, 1) + 1
+  }
 }
 
 fn Notebook.fits(self, example: Example) -> Bool {
@@ -338,7 +347,8 @@ test "all that he says agrees with the student's notebook" (topic: Topic, steps:
 
 test "he and the notebook agree on which clause is one too deep" {
   links = each([Link.instead, :also], [Link.also, :instead])
-  expect_agreement(:chair, List.filled_by(101, at => Step.add(links[at % 2], 0)))
+  first = each(Step.mumble, Step.add(:barring, 2), Step.define(0, 2, 1))
+  expect_agreement(:chair, [first] + List.filled_by(101, at => Step.add(links[at % 2], 0)))
 }
 
 type Turn = define(u8) | answer(Bool)
