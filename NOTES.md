@@ -1,33 +1,5 @@
 # Notes
 
-## Open questions about the spec
-- **Who wins when a ruling goes against the examiner's own view of an example?** The student does.
-  The ruling replaces his view, and goes into the final position as a bullet that was bitten.
-- **What does "A unless B" mean when B holds?** That the thing is excluded: it's "A and not B", and
-  not the logician's "A or B".
-- **Does amending a definition concede the case that prompted it?** No. Only a ruling does.
-- **Where does an "or" belong once a denial has stopped?** Where it would if "and" had been typed at
-  the stop. So "bread without meat that is hot or cheese" is "(bread, no meat and hot) or cheese", and
-  "with no meat" goes the same way. But "either" always keeps its "or".
-- **Whose is the "or" in "either bread with meat or a bun"?** He asks for brackets. He could give it
-  to "either", but "either bread with meat or cheese, or wrapped" needs it to go to "with". Only a
-  "with" or a bracket straight after "either" shares its "or", as in "either with meat or with cheese".
-- **Does "without" deny an alternative that has its own "with" or denial?** No, since that would turn
-  it into its opposite. "A seat without arms or without wheels" is a seat that lacks one or the other.
-- **Is a phrase "straight after" an opening list if a comma comes first?** Yes, so "meat or cheese,
-  in a bun" needs the bun, unless a later "or" makes that comma part of the list. The list may also
-  start with "either" or "with".
-- **Is "meat or cheese, or a filling" a list of three?** Yes, unless its first or last feature belongs
-  to a longer alternative, as in "bread with meat or cheese, or a filling in a bun". "Meat, cheese, or
-  a filling" is a list whatever phrase follows it.
-- **Should "no back or arms" exclude both?** It doesn't, since a denial stops at a joining word, so
-  "a seat with no back or arms" admits an armchair. It could be read as "without back or arms" is.
-- **Should "can" and "doesn't have to" make a feature optional?** They don't: "can have arms" requires
-  them, and "doesn't have to have arms" forbids them. He could refuse such lines.
-- **Do "own" and "living" always name a feature?** Yes, so "has its own cage" requires an owner, and
-  "not living in a house" is "not alive, and in the house". He could skip "its own" and "living in".
-- **Should Ctrl-C print the dialogue?** It doesn't. It ends the program at once, unlike `quit`.
-
 ## Rules that must always hold
 1. Every case that he raises really conflicts with my definition: it goes against my own ruling on
    that case or, if I've given none, against the view in his cabinet.
@@ -40,16 +12,33 @@
 
 ## Other rules
 - Equally embarrassing cases come in the cabinet's order, so the same lines always give the same exam.
+- A ruling that goes against his own view of an example replaces that view, and goes into the final
+  position as a bullet that was bitten.
+- Amending a definition doesn't concede the case that prompted it. Only a ruling does.
+- "A unless B" is "A and not B", so it excludes the thing when B holds.
 - From the tightest to the loosest, a definition's parts are joined by `not`, `and`, `or`, `, and`
   (or `but`, or a full stop), `, or` and `unless`. README.md's rules for lists come first.
 - A joining word stops a denial too, so "no meat or cheese" means "(no meat) or cheese".
   "Without meat or cheese" and "neither meat nor cheese" exclude both.
+- Once a denial has stopped, an "or" belongs where it would if "and" had been typed at the stop. So
+  "bread without meat in a bun or cheese" is "(bread, no meat and a bun) or cheese", and "with no
+  meat" goes the same way. But "either" always keeps its "or".
+- Only a "with" or a bracket straight after "either" shares its "or", as in "either with meat or with
+  cheese". A later "with" takes the "or", so he asks for brackets unless another is left for "either".
+- "Without" doesn't deny an alternative that has its own "with" or denial. "A seat without arms or
+  without wheels" is a seat that lacks one or the other.
 - "Human" is a whole phrase if a denial wouldn't run on from it. It's alone at the start, or after a
   joining word or an opening bracket, unless a verb such as "is", "has" or "must" comes next. So
   "neither human nor wild" is read, and "no human", "must be human" and "a person has it" are refused.
+- A phrase is "straight after" an opening list even if a comma comes first. So "meat or cheese, in a
+  bun" needs the bun, unless a later "or" makes that comma part of the list. The list may also start
+  with "either" or "with".
 - An opening list has no denial in it, so "no meat or cheese in a bun" doesn't share the bun.
 - An opening list shares just its phrase, and not a later "or": "meat or cheese in a bun or wrapped"
   admits anything that's wrapped.
+- "Meat or cheese, or a filling" is a list of three, unless its first or last feature belongs to a
+  longer alternative, as in "bread with meat or cheese, or a filling in a bun". "Meat, cheese, or a
+  filling" is a list whatever phrase follows it.
 - A comma in a list stands for the next joining word, or for `and` if there's none, or if `with`,
   `without` or `either` comes first. It stands for `nor` only after the list's last denial, so
   "neither hot, sweet nor wrapped" excludes all three. A `neither` and its `nor`s are one condition.

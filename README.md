@@ -31,6 +31,8 @@ A sitting goes like this, with some of his lines cut:
 | `features`, `position`, `help` | see what you can mention, where you stand, or this list |
 | `quit` | leave with the dialogue so far |
 
+Ctrl-C ends the exam at once, with no dialogue.
+
 You may disagree with him about anything, and he'll hold you to it. To pass with distinction, fit
 his whole cabinet without overruling him. It can be done in all three.
 
