@@ -563,6 +563,31 @@ test "an opening no starts a definition only if a feature comes straight after i
   }
 }
 
+test "no back or arms means neither" {
+  for (line, meant) in [
+    (
+      "furniture with no back or arms",
+      "is furniture and is not such that (it has a back or has arms)",
+    ),
+    (
+      "a seat that doesn't have arms, wheels, or legs",
+      "can be sat on and is not such that (it has arms or has wheels or has legs)",
+    ),
+    (
+      "a seat with no arms or wheels for one person",
+      "can be sat on and is not such that (it has arms or has wheels) and is for one person",
+    ),
+    ("and not padded or wooden", "is not such that (it is padded or is wooden)"),
+    ("has no arms or has wheels", "has no arms or has wheels"),
+    ("either not padded or wooden", "is not padded or is wooden"),
+  ] {
+    expect reading(:chair, line) == meant
+  }
+
+  expect reading(:sandwich, "bread that has no sweet filling or cheese")
+    == "has bread and is not such that (it (is sweet and has a filling) or has cheese)"
+}
+
 // How a definition was put together, by lines and by added clauses.
 type Recipe =
   | feature(u8)
