@@ -364,6 +364,11 @@ test "a long list stays whole" (topic: Topic, alternatives: LongList, draw: u8) 
       expect_meaning(topic, "{text} {link} {list.text}", :all_of([meant, list.meant]))
     }
 
+    for denial in list_denials.split('/') {
+      line = "{text} that {denial} {list.without_verbs().text}"
+      expect heard(topic, line) == :statement(:definition(:all_of([meant, :negated(list.meant)])))
+    }
+
     expect_meaning(topic, "{text} without {list.text}", :all_of([meant, :negated(list.meant)]))
     expect_meaning(topic, "{list.text} but {text}", :all_of([list.meant, meant]))
   }
@@ -586,6 +591,116 @@ test "no back or arms means neither" {
 
   expect reading(:sandwich, "bread that has no sweet filling or cheese")
     == "has bread and is not such that (it (is sweet and has a filling) or has cheese)"
+}
+
+const list_denials = "no/not/lacks/lacking/doesn't have/has no/isn't made of/must not be"
+
+// Either single features, with commas anywhere that a list may have them, or longer phrases.
+type PlainList =
+  | features(LongList, has_last_comma: Bool)
+  | phrases([Phrase; 2], List<(Phrase, Bool)>)
+
+fn PlainList.said(self, topic: Topic) -> Said {
+  match self {
+    :features(list, has_last_comma) => {
+      // "A or B, or C" is a list only if no phrase follows, so "a long list stays whole" has those.
+      is_serial = has_last_comma and list.earlier.last() is some((_, :comma))
+      list.said(topic, if is_serial { ", or" } else { " or" })
+    }
+    :phrases(last_two, earlier) => {
+      var text = "", parts = List<Definition>()
+      for (phrase, has_comma) in earlier + [(last_two[0], false)] {
+        item = phrase.said(topic)
+        text += "{item.text}{if has_comma { "," } else { " or" }} "
+        parts.push(item.meant)
+      }
+
+      last = last_two[1].said(topic)
+      Said { text: text + last.text, meant: :any_of(parts + [last.meant]) }
+    }
+  }
+}
+
+// "Can be eaten" has a verb of its own, so a plain list has to say "edible".
+fn Said.without_verbs(self) -> Said {
+  Said { ..self, text: @text.replace("can be eaten", "edible") }
+}
+
+test "a denial covers all of a plain list, and nothing around it" (
+  topic: Topic,
+  plain: PlainList,
+  draws: [u8; 3],
+) {
+  list = plain.said(topic).without_verbs()
+  text = "{pick(list_denials.split('/').list(), draws[0])} {list.text}"
+  expect_one_condition(topic, Said { text, meant: :negated(list.meant) }, draws[1], draws[2])
+}
+
+// These words mean the same, and leave their neighbors alone, wherever they stand.
+fn expect_one_condition(topic: Topic, condition: Said, head_draw: u8, next_draw: u8) {
+  Said { text, meant } = condition
+  head = pick(plain_names(topic), head_draw)
+  for link in ["that", "with", "and", "but", ",", ", which", "and something that"] {
+    expect_meaning(topic, "{head.text} {link} {text}", :all_of([head.meant, meant]))
+  }
+
+  for link in ["and", ", and", ",", "with"] {
+    expect_meaning(topic, "it {text} {link} {head.text}", :all_of([meant, head.meant]))
+  }
+
+  next = pick(new_phrases(topic, head_draw), next_draw)
+  expect_meaning(topic, "it {text} {next.text}", :all_of([meant, next.meant]))
+  expect_meaning(topic, "{head.text} unless {text}", :unless(head.meant, meant))
+  expect_meaning(topic, "either {head.text} or {text}", disjunction([head.meant, meant]))
+  expect_meaning(topic, "either ({text}) or {head.text}", disjunction([meant, head.meant]))
+}
+
+test "a denial doesn't reach an alternative that's outside a plain list" (
+  topic: Topic,
+  draws: [u8; 3],
+) {
+  (first, last) = (pick(plain_names(topic), draws[0]), pick(plain_names(topic), draws[1]))
+  start = "it {pick(list_denials.split('/').list(), draws[2])} {first.text}"
+  for joint in [
+    ", or", ". Or", "or has", "or it is", "or with", "or in a", "or some", "or can be",
+  ] {
+    expect_meaning(topic, "{start} {joint} {last.text}", :any_of([
+      :negated(first.meant),
+      last.meant,
+    ]))
+  }
+}
+
+expect reading(:sandwich, "it is not hot or can be eaten") == "is not hot or is edible"
+
+test "either keeps its or from a denial" (topic: Topic, draws: [u8; 4]) {
+  known = plain_names(topic).map(name => name.without_verbs())
+  (head, first, last) = (pick(known, draws[0]), pick(known, draws[1]), pick(known, draws[2]))
+  denial = "{pick(list_denials.split('/').list(), draws[3])} {first.text}"
+  (pair, denied) = ("{denial} or {last.text}", Definition.negated(first.meant))
+  for line in ["either {pair}", "either with {pair}", "either ({pair})"] {
+    expect_meaning(topic, line, :any_of([denied, last.meant]))
+  }
+
+  for separator in Separator.all {
+    line = "either {denial}{separator.text} {head.text} or {last.text}"
+    expect_meaning(topic, line, :any_of([denied, head.meant, last.meant]))
+  }
+
+  expect_meaning(topic, "either {head.text} and {pair}", :any_of([
+    :all_of([head.meant, denied]),
+    last.meant,
+  ]))
+
+  // An "or" that "with" takes was never the one that goes with "either".
+  expect_meaning(topic, "either {head.text} with {pair}, or {head.text}", :any_of([
+    :all_of([head.meant, :negated(:any_of([first.meant, last.meant]))]),
+    head.meant,
+  ]))
+  expect_meaning(topic, "either {head.text} with {first.text} or {last.text} and {pair}", :any_of([
+    :all_of([head.meant, :any_of([first.meant, last.meant]), denied]),
+    last.meant,
+  ]))
 }
 
 // How a definition was put together, by lines and by added clauses.
