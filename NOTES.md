@@ -18,8 +18,14 @@
 - "A unless B" is "A and not B", so it excludes the thing when B holds.
 - From the tightest to the loosest, a definition's parts are joined by `not`, `and`, `or`, `, and`
   (or `but`, or a full stop), `, or` and `unless`. README.md's rules for lists come first.
-- A joining word stops a denial too, so "no meat or cheese" means "(no meat) or cheese".
-  "Without meat or cheese" and "neither meat nor cheese" exclude both.
+- Outside a plain list, a joining word stops a denial too. So "no meat, or cheese" and "no meat or has
+  cheese" mean "(no meat) or cheese".
+- A plain list ends before an alternative that isn't plain, so "no arms or legs or has wheels" admits
+  anything with wheels. "Or can be eaten" isn't plain.
+- A comma outside a plain list looks past it, as it would past a bracket. So "a seat, no arms or
+  wheels" has to be a seat.
+- "Either" keeps just the one "or" that it would have if there were no plain lists. So "either padded
+  or no arms or wheels" denies the wheels too.
 - Once a denial has stopped, an "or" belongs where it would if "and" had been typed at the stop. So
   "bread without meat in a bun or cheese" is "(bread, no meat and a bun) or cheese", and "with no
   meat" goes the same way. But "either" always keeps its "or".
@@ -33,7 +39,7 @@
 - A phrase is "straight after" an opening list even if a comma comes first. So "meat or cheese, in a
   bun" needs the bun, unless a later "or" makes that comma part of the list. The list may also start
   with "either" or "with".
-- An opening list has no denial in it, so "no meat or cheese in a bun" doesn't share the bun.
+- An opening list has no denial in it, so "no meat, or cheese in a bun" doesn't share the bun.
 - An opening list shares just its phrase, and not a later "or": "meat or cheese in a bun or wrapped"
   admits anything that's wrapped.
 - "Meat or cheese, or a filling" is a list of three, unless its first or last feature belongs to a

@@ -49,6 +49,12 @@ doubt. Your definition means what he reads back, so check it.
   feature that starts with `between`, `for`, `at`, `made` or `designed`. What follows is one more
   condition. A denied bracket, and the alternatives after `without`, are denied whole. Those end
   before one that has its own `with` or denial, as in `without arms or without wheels`.
+- A *plain list* is two or more phrases joined by `or`, with commas as in any list. Each phrase runs
+  as far as a denial does, and those after the first have nothing but an article in front. So
+  `has no arms or has wheels` isn't one. Nor is `either not padded or wooden`, since `either` keeps
+  its `or`.
+- A plain list after `no`, `not`, `lacks` or `lacking` is denied whole, as in `no back or arms` and
+  `doesn't have arms, wheels, or legs`.
 - If a definition opens with a list of single features joined by `or`, a phrase straight after it
   that starts with `between`, `in` or `on` applies to all of them, as in
   `a sandwich is meat or cheese in a bun`. That doesn't go for a clause that you add.

@@ -17,7 +17,11 @@ pub type Problem =
 // the deepest definition, which can have a bracket as well as a "not" or an "unless" at each level.
 const max_groups = max_levels + 1  // The whole line counts as one.
 
-type Parser { tokens: List<Token>, at: Size = 0 }
+type Parser {
+  tokens: [Token],
+  at: Size = 0,
+  kept_from: Set<Int> = Set(),  // The first "or" from each of these places goes with an "either".
+}
 
 pub fn parse(topic: Topic, line: [Text]) -> Definition {
   var found = read_tokens(topic, line)
@@ -35,14 +39,24 @@ fn read_tokens(topic: Topic, line: [Text]) -> List<Token> {
   phrasing.spell_out_nors(edit found)
   phrasing.resolve_commas(edit found)
   if phrasing.has_unclear_human(found) { fail Problem.unclear_human }
+
+  // "Either" keeps the "or" that it has when the line is read with no plain lists.
+  var parser = Parser { tokens: found }
+  if line.has("either") { _ = parser.whole_line() }
+  phrasing.mark_plain_lists(edit found, copy parser.kept_from)
   found
 }
 
-fn parse_tokens(take found: List<Token>) -> Definition {
+fn parse_tokens(found: [Token]) -> Definition {
   var parser = Parser { tokens: found }
-  definition = parser.definition() catch TooDeep(_) { fail Problem.too_deep }
-  if parser.peek() is not none { fail Problem.unmatched_bracket }
+  definition = parser.whole_line()
   if definition.is_too_deep() { fail Problem.too_deep }
+  definition
+}
+
+fn Parser.whole_line(edit self) -> Definition {
+  definition = @definition() catch TooDeep(_) { fail Problem.too_deep }
+  if @peek() is not none { fail Problem.unmatched_bracket }
   definition
 }
 
@@ -53,6 +67,8 @@ fn Parser.previous(self) -> Token {
 }
 
 fn Parser.is_at_term(self) -> Bool { @peek() is some(next) and next.starts_term() }
+
+fn Parser.is_at_list(self) -> Bool { @tokens.get(@at) is some(next) and next.starts_list }
 
 fn Parser.eat(edit self, kind: Kind) -> Bool {
   if @peek() != kind { return false }
@@ -100,7 +116,16 @@ fn Parser.term(edit self, is_denied: Bool) -> Definition {
     return @alternatives(first, is_denied, is_without)
   }
 
-  if @eat(:open) { @bracketed() } else { @adjacent_features(is_denied) }
+  if @eat(:open) { return @bracketed() }
+  if @is_at_list() { @plain_list() } else { @adjacent_features(is_one_phrase: is_denied) }
+}
+
+fn Parser.plain_list(edit self) -> Definition {
+  var parts = List<Definition>()
+  loop {
+    parts.push(@adjacent_features(is_one_phrase: true))
+    if not @eat(:list_or) { return disjunction(parts) }
+  }
 }
 
 fn Parser.bracketed(edit self) -> Definition {
@@ -139,15 +164,25 @@ fn Parser.alternatives(
 
 // What follows "either". Its first side runs as far as its "or".
 fn Parser.either(edit self, is_denied: Bool) -> Definition {
+  start = @at
   first = @term(is_denied)
 
   // In "either with meat or with cheese", the first term has the "or" already.
-  if first is :any_of(_) or @peek() == :joint(:tight_or) { return @alternatives(first, is_denied) }
+  if first is :any_of(_) or @peek() == :joint(:tight_or) {
+    var before_or: List<Definition> = [first]
+    while @tokens.get(@at) is some(Token { words: [","], .. }) and @eat(:joint(:tight_or)) {
+      before_or.push(@term(is_denied))
+    }
+
+    @kept_from.add(if @peek() is some(:joint(:tight_or | :loose_or)) { @at } else { start })
+    return @alternatives(disjunction(before_or), is_denied)
+  }
 
   var conditions: List<Definition> = [first]
   loop {
     for joint in [Joint.tight_or, :loose_or] {
       if @eat(:joint(joint)) {
+        @kept_from.add(@at - 1)
         return disjunction([conjunction(conditions), @series(joint)])
       }
     }
@@ -158,12 +193,15 @@ fn Parser.either(edit self, is_denied: Bool) -> Definition {
   }
 }
 
-// Features side by side make one term, as in "two slices of bread". A denial takes only the first
-// phrase of them, which leaves the rest to be one more condition.
-fn Parser.adjacent_features(edit self, is_denied: Bool) -> Definition {
+// Features side by side make one term, as in "two slices of bread". A denial or a plain list takes
+// only the first phrase of them, which leaves the rest to be one more condition.
+fn Parser.adjacent_features(edit self, is_one_phrase: Bool) -> Definition {
   var parts = List<Definition>()
   while @peek() is some(:feature(feature, is_present)) {
-    if is_denied and not parts.is_empty() and not phrasing.continues_phrase(@tokens[@at]) { break }
+    if is_one_phrase and not parts.is_empty() and not phrasing.continues_phrase(@tokens[@at]) {
+      break
+    }
+
     parts.push_unique(if is_present { :has(feature) } else { :negated(:has(feature)) })
     @at += 1
   }

@@ -10,7 +10,7 @@ test "and binds more tightly than or, and or than unless" {
     == "has bread and (has a filling or is wrapped)"
   expect read_back("bread unless hot unless cheese")
     == "has bread, unless it (is hot, unless it has cheese)"
-  expect read_back("not hot or sweet") == "is not hot or is sweet"
+  expect read_back("not hot or is sweet") == "is not hot or is sweet"
 }
 
 test "a definition may be an ordinary sentence" {

@@ -80,7 +80,7 @@ fn commas_for_nor(line: [Token]) -> Set<Int> {
       }
       :open => outer.push(since_denial.take())
       :close => if outer.pop() is some(commas) { since_denial = commas }
-      :either | :feature(_, _) => {}
+      :either | :feature(_, _) | :list_or => {}
     }
   }
 
@@ -99,7 +99,7 @@ pub fn resolve_commas(edit line: List<Token>) {
       :close => outer.push(replace(edit next, :tight_and))
       // The parser reports a bracket that has no partner.
       :open => if outer.pop() is some(joint) { next = joint }
-      :feature(_, _) | :negation => {}
+      :feature(_, _) | :negation | :list_or => {}
     }
   }
 }
@@ -108,7 +108,7 @@ pub fn resolve_commas(edit line: List<Token>) {
 fn is_serial_comma(line: [Token], at: Size) -> Bool {
   require at < line.size
 
-  if line[at].words is not [",", "or"] { return false }
+  if line[at].words is not [",", "or"] or line[at].kind is :list_or { return false }
 
   (first, middle, last) = (at - 3, at - 1, at + 1)
   if not [first, middle, last].all(item => is_feature(line, item)) { return false }
@@ -135,6 +135,96 @@ fn is_whole_alternative(line: [Token], at: Size) -> Bool {
 
   next = line.get(at + 1)?.kind else return true
   not next.starts_term() and next is not :joint(:tight_and)
+}
+
+// Makes one term of each plain list, as in "no back or arms". The line's commas have been resolved.
+// The first "or" from each of the places in `kept_from` goes with an "either", and is in no list.
+pub fn mark_plain_lists(edit line: List<Token>, kept_from: Set<Int>) {
+  kept = next_ors(line, kept_from)
+  var separators = Set<Int>(), starts = Set<Int>()
+  for start in 0..line.size {
+    found = plain_list_separators(line, start, kept)
+    if not found.is_empty() { starts.add(start) }
+    separators.extend(found)
+  }
+
+  for at, edit token in line {
+    token.starts_list = starts.has(at)
+    if separators.has(at) {
+      token.kind = :list_or
+    } else if token.words is [","] {
+      token.kind = :comma
+    }
+  }
+
+  // The other commas look past a plain list for their joining word, as they do past a bracket.
+  resolve_commas(edit line)
+}
+
+// Finds the first "or" at or after each of these places.
+fn next_ors(line: [Token], places: Set<Int>) -> Set<Int> {
+  var found = Set<Int>(), is_looking = false
+  for at, token in line {
+    if places.has(at) { is_looking = true }
+    if is_looking and token.words.has("or") {
+      found.add(at)
+      is_looking = false
+    }
+  }
+
+  found
+}
+
+// Finds the commas and the "or"s of the plain list that starts here, if one does.
+fn plain_list_separators(line: [Token], start: Size, kept: Set<Int>) -> List<Int> {
+  if not (is_feature(line, start) and follows_denial(line, start)) { return [] }
+
+  // A comma isn't part of the list until an "or" comes after it.
+  var found = List<Int>(), commas = List<Int>(), at = phrase_end(line, start)
+  while line.get(at) is some(separator) and not kept.has(at) {
+    is_or = match separator.words {
+      [","] => false
+      ["or"] => true
+      [",", "or"] if found.size + commas.size > 0 and carries_list_on(line, start, at) => true
+      else => break
+    }
+
+    if is_or { found.append(replace(edit commas, [])) }
+    if not (line.get(at + 1) is some(next) and is_bare_feature(next)) { break }
+
+    if is_or { found.push(at) } else { commas.push(at) }
+    at = phrase_end(line, at + 1)
+  }
+
+  found
+}
+
+fn follows_denial(line: [Token], at: Size) -> Bool {
+  line.get(at - 1) is some(previous) and previous.words is ["no" | "not" | "lacks" | "lacking"]
+}
+
+// Whether this is a feature with nothing but an article in front. "Can be eaten" has a verb there.
+fn is_bare_feature(token: Token) -> Bool {
+  token.kind is :feature(_, _)
+    and token.padding.all(word => is_article(word))
+    and token.words is not ["can", ..]
+}
+
+// Whether this ", or" is in a list of three or more single features. The first feature of a plain
+// list is a whole alternative whatever comes before it, which `is_serial_comma` couldn't know.
+fn carries_list_on(line: [Token], start: Size, at: Size) -> Bool {
+  require at < line.size
+
+  line[at].kind == :joint(:tight_or) or (at == start + 3 and is_whole_alternative(line, at + 1))
+}
+
+// Returns the place just after the phrase that starts here.
+fn phrase_end(line: [Token], start: Size) -> Size {
+  for at in start..line.size {
+    if ends_phrase(line, at) { return at + 1 }
+  }
+
+  line.size
 }
 
 // Reads "meat or cheese in a bun" as "(meat or cheese) in a bun".

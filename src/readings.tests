@@ -258,7 +258,8 @@ test "only a phrase straight after an opening list of single features is shared"
     ("meat or (cheese in a bun)", "has meat"),
     ("Meat. Or cheese in a bun", "has meat"),
     ("and meat or cheese in a bun", "has meat"),
-    ("no meat or cheese in a bun", "has no meat"),
+    ("no meat, or cheese in a bun", "has no meat"),
+    ("no meat or has cheese in a bun", "has no meat"),
     ("hot meat or cheese in a bun", "(is hot and has meat)"),
   ] {
     expect reading(:sandwich, line) == "{first} or (has cheese and has a bun)"
@@ -653,6 +654,8 @@ fn expect_one_condition(topic: Topic, condition: Said, head_draw: u8, next_draw:
   expect_meaning(topic, "{head.text} unless {text}", :unless(head.meant, meant))
   expect_meaning(topic, "either {head.text} or {text}", disjunction([head.meant, meant]))
   expect_meaning(topic, "either ({text}) or {head.text}", disjunction([meant, head.meant]))
+  line = "either {head.text}, ({text}) or {head.text}"
+  expect_meaning(topic, line, disjunction([head.meant, meant, head.meant]))
 }
 
 test "a denial doesn't reach an alternative that's outside a plain list" (

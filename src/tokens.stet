@@ -3,9 +3,10 @@ import ./features { Feature, Topic }
 
 pub data Token {
   kind: Kind,
-  padding: [Text] = [],  // the words just before it that were left out
-  words: [Text] = [],    // as they were typed
-  rest: [Text] = [],     // the rest of the line
+  padding: [Text] = [],       // the words just before it that were left out
+  words: [Text] = [],         // as they were typed
+  rest: [Text] = [],          // the rest of the line
+  starts_list: Bool = false,  // whether it's the first feature of a plain list
 }
 
 // "Nor" makes two tokens: "and", and then "not".
@@ -14,6 +15,7 @@ pub fn Token.is_nor(self) -> Bool { @words.has("nor") }
 pub type Kind =
   | feature(Feature, is_present: Bool)
   | joint(Joint)
+  | list_or  // This joins two phrases of a plain list.
   | negation
   | either  // This starts a run of alternatives that belong together.
   | unless
