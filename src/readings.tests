@@ -706,6 +706,19 @@ test "either keeps its or from a denial" (topic: Topic, draws: [u8; 4]) {
   ]))
 }
 
+test "the last item doesn't escape the sentence" {
+  expect reading(:chair, "furniture that has a back or arms")
+    == "is furniture and (has a back or has arms)"
+  expect reading(:chair, "a seat that has legs and is made of wood or padded")
+    == "can be sat on and has legs and (is wooden or is padded)"
+  expect reading(:chair, "unless it has wheels or arms and is fixed")
+    == "(has wheels or has arms) and is not movable"
+  expect reading(:sandwich, "a filling that is hot or sweet between two slices of bread")
+    == "has a filling and (is hot or is sweet) and has two outer pieces and has bread"
+  expect reading(:sandwich, "bread that has meat or a bun that has cheese")
+    == "(has bread and has meat) or (has a bun and has cheese)"
+}
+
 // How a definition was put together, by lines and by added clauses.
 type Recipe =
   | feature(u8)
