@@ -365,8 +365,10 @@ test "a long list stays whole" (topic: Topic, alternatives: LongList, draw: u8) 
       expect_meaning(topic, "{text} {link} {list.text}", :all_of([meant, list.meant]))
     }
 
+    plain = list.without_verbs().text
+    expect_meaning(topic, "{text} that is {plain}", :all_of([meant, list.meant]))
     for denial in list_denials.split('/') {
-      line = "{text} that {denial} {list.without_verbs().text}"
+      line = "{text} that {denial} {plain}"
       expect heard(topic, line) == :statement(:definition(:all_of([meant, :negated(list.meant)])))
     }
 
@@ -658,15 +660,16 @@ fn expect_one_condition(topic: Topic, condition: Said, head_draw: u8, next_draw:
   expect_meaning(topic, line, disjunction([head.meant, meant, head.meant]))
 }
 
+// Ways to go on to an alternative that isn't part of a plain list.
+const other_ors = ", or/. Or/or has/or it is/or with/or in a/or some/or must be"
+
 test "a denial doesn't reach an alternative that's outside a plain list" (
   topic: Topic,
   draws: [u8; 3],
 ) {
   (first, last) = (pick(plain_names(topic), draws[0]), pick(plain_names(topic), draws[1]))
   start = "it {pick(list_denials.split('/').list(), draws[2])} {first.text}"
-  for joint in [
-    ", or", ". Or", "or has", "or it is", "or with", "or in a", "or some", "or can be",
-  ] {
+  for joint in other_ors.split('/') {
     expect_meaning(topic, "{start} {joint} {last.text}", :any_of([
       :negated(first.meant),
       last.meant,
@@ -717,6 +720,55 @@ test "the last item doesn't escape the sentence" {
     == "has a filling and (is hot or is sweet) and has two outer pieces and has bread"
   expect reading(:sandwich, "bread that has meat or a bun that has cheese")
     == "(has bread and has meat) or (has a bun and has cheese)"
+}
+
+const list_verbs = "is/are/must be/has/must have/contains/is made of/has some/has to be in a"
+
+test "a plain list after a verb is one condition" (topic: Topic, plain: PlainList, draws: [u8; 3]) {
+  list = plain.said(topic).without_verbs()
+  text = "{pick(list_verbs.split('/').list(), draws[0])} {list.text}"
+  expect_one_condition(topic, Said { text, meant: list.meant }, draws[1], draws[2])
+}
+
+test "a phrase with its own that or which leaves a verb's list, but not a denial's" (
+  topic: Topic,
+  phrase: Phrase,
+  draws: [u8; 4],
+) {
+  known = plain_names(topic).map(name => name.without_verbs())
+  (head, first, second) = (pick(known, draws[0]), pick(known, draws[1]), pick(known, draws[2]))
+  start = "{head.text} that {pick(list_verbs.split('/').list(), draws[3])}"
+  last = phrase.said(topic).without_verbs()
+  other = conjunction([last.meant, :negated(head.meant)])
+  for relative in ["that", "which"] {
+    end = "or {last.text} {relative} is not {head.text}"
+    expect reading(topic, "{start} {first.text} {end}")
+      == reading(topic, "({start} {first.text}) {end}")
+
+    for separator in [",", " or"] {
+      list = "{first.text}{separator} {second.text} {end}"
+      expect_meaning(topic, "{start} {list}", :any_of([
+        :all_of([head.meant, :any_of([first.meant, second.meant])]),
+        other,
+      ]))
+      expect_meaning(topic, "{start} no {list}", :all_of([
+        head.meant,
+        :negated(:any_of([first.meant, second.meant, last.meant])),
+        :negated(head.meant),
+      ]))
+    }
+  }
+}
+
+test "a verb takes no or that's outside a plain list" (topic: Topic, draws: [u8; 4]) {
+  known = plain_names(topic)
+  (head, first, last) = (pick(known, draws[0]), pick(known, draws[1]), pick(known, draws[2]))
+  start = "{head.text} and {pick(list_verbs.split('/').list(), draws[3])} {first.text}"
+  meant = Definition.any_of([:all_of([head.meant, first.meant]), last.meant])
+  for joint in other_ors.split('/') { expect_meaning(topic, "{start} {joint} {last.text}", meant) }
+
+  expect_meaning(topic, "either {start} or {last.text}", meant)
+  expect_meaning(topic, "{head.text} and having {first.text} or {last.text}", meant)
 }
 
 // How a definition was put together, by lines and by added clauses.
