@@ -21,9 +21,11 @@
 - Outside a plain list, a joining word stops a denial too. So "no meat, or cheese" and "no meat or has
   cheese" mean "(no meat) or cheese".
 - A plain list ends before an alternative that isn't plain, so "no arms or legs or has wheels" admits
-  anything with wheels. "Or can be eaten" isn't plain.
+  anything with wheels. "Can be eaten" is one feature with a verb of its own, so it isn't plain after
+  an "or", and its "be" starts no list.
 - A comma outside a plain list looks past it, as it would past a bracket. So "a seat, no arms or
-  wheels" has to be a seat.
+  wheels" has to be a seat. Two phrases joined by ", or" aren't a plain list, so "tame, has a name,
+  or works" is three alternatives.
 - "Either" keeps just the one "or" that it would have if there were no plain lists. So "either padded
   or no arms or wheels" denies the wheels too.
 - Once a denial has stopped, an "or" belongs where it would if "and" had been typed at the stop. So

@@ -55,6 +55,10 @@ doubt. Your definition means what he reads back, so check it.
   its `or`.
 - A plain list after `no`, `not`, `lacks` or `lacking` is denied whole, as in `no back or arms` and
   `doesn't have arms, wheels, or legs`.
+- A plain list after `is`, `are`, `be`, `has`, `have` or `contains` is one condition, as if in
+  brackets, as in `furniture that has a back or arms`. Only words that add nothing, such as `made of`,
+  may come between the verb and the list. This list stops before a phrase that's followed by `that`
+  or `which`, as in `bread that has meat or a bun that has cheese`.
 - If a definition opens with a list of single features joined by `or`, a phrase straight after it
   that starts with `between`, `in` or `on` applies to all of them, as in
   `a sandwich is meat or cheese in a bun`. That doesn't go for a clause that you add.

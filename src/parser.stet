@@ -198,10 +198,8 @@ fn Parser.either(edit self, is_denied: Bool) -> Definition {
 fn Parser.adjacent_features(edit self, is_one_phrase: Bool) -> Definition {
   var parts = List<Definition>()
   while @peek() is some(:feature(feature, is_present)) {
-    if is_one_phrase and not parts.is_empty() and not phrasing.continues_phrase(@tokens[@at]) {
-      break
-    }
-
+    is_apart = @is_at_list() or (is_one_phrase and not phrasing.continues_phrase(@tokens[@at]))
+    if is_apart and not parts.is_empty() { break }
     parts.push_unique(if is_present { :has(feature) } else { :negated(:has(feature)) })
     @at += 1
   }

@@ -137,8 +137,9 @@ fn is_whole_alternative(line: [Token], at: Size) -> Bool {
   not next.starts_term() and next is not :joint(:tight_and)
 }
 
-// Makes one term of each plain list, as in "no back or arms". The line's commas have been resolved.
-// The first "or" from each of the places in `kept_from` goes with an "either", and is in no list.
+// Makes one term of each plain list, as in "no back or arms" and "has a back or arms". The line's
+// commas have been resolved. The first "or" from each of the places in `kept_from` goes with an
+// "either", and is in no list.
 pub fn mark_plain_lists(edit line: List<Token>, kept_from: Set<Int>) {
   kept = next_ors(line, kept_from)
   var separators = Set<Int>(), starts = Set<Int>()
@@ -177,7 +178,10 @@ fn next_ors(line: [Token], places: Set<Int>) -> Set<Int> {
 
 // Finds the commas and the "or"s of the plain list that starts here, if one does.
 fn plain_list_separators(line: [Token], start: Size, kept: Set<Int>) -> List<Int> {
-  if not (is_feature(line, start) and follows_denial(line, start)) { return [] }
+  require start < line.size
+
+  is_denied = follows_denial(line, start)
+  if not (is_feature(line, start) and (is_denied or follows_verb(line[start]))) { return [] }
 
   // A comma isn't part of the list until an "or" comes after it.
   var found = List<Int>(), commas = List<Int>(), at = phrase_end(line, start)
@@ -192,8 +196,11 @@ fn plain_list_separators(line: [Token], start: Size, kept: Set<Int>) -> List<Int
     if is_or { found.append(replace(edit commas, [])) }
     if not (line.get(at + 1) is some(next) and is_bare_feature(next)) { break }
 
+    end = phrase_end(line, at + 1)
+    if not is_denied and line.get(end - 1)?.rest is some(["that" | "which", ..]) { break }
+
     if is_or { found.push(at) } else { commas.push(at) }
-    at = phrase_end(line, at + 1)
+    at = end
   }
 
   found
@@ -201,6 +208,10 @@ fn plain_list_separators(line: [Token], start: Size, kept: Set<Int>) -> List<Int
 
 fn follows_denial(line: [Token], at: Size) -> Bool {
   line.get(at - 1) is some(previous) and previous.words is ["no" | "not" | "lacks" | "lacking"]
+}
+
+fn follows_verb(token: Token) -> Bool {
+  token.padding.any(word => word is "is" | "are" | "be" | "has" | "have" | "contains")
 }
 
 // Whether this is a feature with nothing but an article in front. "Can be eaten" has a verb there.
@@ -260,7 +271,7 @@ fn starts_place(token: Token) -> Bool {
 }
 
 fn separates_items(token: Token) -> Bool {
-  token.kind is :joint(:tight_or | :loose_or) and not token.words.has(";")
+  token.kind is :joint(:tight_or | :loose_or) | :list_or and not token.words.has(";")
 }
 
 fn is_feature(line: [Token], at: Int) -> Bool { line.get(at)?.kind is some(:feature(_, _)) }

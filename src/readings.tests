@@ -651,7 +651,10 @@ fn expect_one_condition(topic: Topic, condition: Said, head_draw: u8, next_draw:
     expect_meaning(topic, "it {text} {link} {head.text}", :all_of([meant, head.meant]))
   }
 
-  next = pick(new_phrases(topic, head_draw), next_draw)
+  // "That" and "which" take the last phrase out of a verb's list, which has a test of its own.
+  followers = new_phrases(topic, head_draw)
+    .filter(said => meant is :negated(_) or said.text.words().first() is not some("that" | "which"))
+  next = pick(followers, next_draw)
   expect_meaning(topic, "it {text} {next.text}", :all_of([meant, next.meant]))
   expect_meaning(topic, "{head.text} unless {text}", :unless(head.meant, meant))
   expect_meaning(topic, "either {head.text} or {text}", disjunction([head.meant, meant]))
