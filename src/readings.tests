@@ -774,6 +774,24 @@ test "a verb takes no or that's outside a plain list" (topic: Topic, draws: [u8;
   expect_meaning(topic, "{head.text} and having {first.text} or {last.text}", meant)
 }
 
+const is_that_required = `Is that required? Say "must" or "must not", or leave it out.`
+
+test "an optional feature doesn't become a rule" {
+  line = each(
+    "a seat that can have arms",
+    "a seat that doesn't have to have arms",
+    "and it can be padded",
+  )
+  expect reading(:chair, line) == is_that_required
+}
+
+test "his advice on an optional feature can be followed" {
+  expect reading(:pet, "and it can be human") == is_that_required
+  expect reading(:pet, "and it must not be human") == "is not human"
+  expect reading(:chair, "and it can't have wheels") == "has no wheels"
+  expect reading(:chair, "furniture that can be sat on") == "is furniture and can be sat on"
+}
+
 // How a definition was put together, by lines and by added clauses.
 type Recipe =
   | feature(u8)
