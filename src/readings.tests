@@ -792,6 +792,55 @@ test "his advice on an optional feature can be followed" {
   expect reading(:chair, "furniture that can be sat on") == "is furniture and can be sat on"
 }
 
+test "any feature is required by must, forbidden by cannot, and refused if it's optional" {
+  topic = each(Topic.all)
+  for Said { text, meant } in names(topic) {
+    for verb in if text is "human" | "person" { ["be", "be a"] } else { ["be", "have"] } {
+      said = "{verb} {text}"
+      for modal in ["must", "has to"] { expect_meaning(topic, "it {modal} {said}", meant) }
+      for modal in ["must not", "mustn't", "cannot", "can't"] {
+        expect_meaning(topic, "it {modal} {said}", :negated(meant))
+      }
+
+      for modal in ["can", "doesn't have to", "does not have to"] {
+        line = "it {modal} {said}"
+        expect reading(topic, line)
+          == if line == "it can be sat on" { "can be sat on" } else { is_that_required }
+      }
+    }
+  }
+}
+
+test "only an unknown word is reported before an optional feature" {
+  optional = each("can have fur", "can be tame", "doesn't have to be fed", "can have", "can be")
+  for other in [
+    "an animal",
+    "a human owner",
+    "either fed",
+    "fed and or",
+    "(fed",
+    "not ".repeat(500),
+  ] {
+    for opening in ["", "a pet is", "and", "or", "unless"] {
+      for line in ["{opening} {other} that {optional}", "{opening} it {optional} and {other}"] {
+        expect reading(:pet, line) == is_that_required
+        expect heard(:pet, "{line} rarely") == :unclear(:bad_definition(:unknown_word("rarely")))
+      }
+    }
+  }
+}
+
+test "a feature that's named with can isn't optional, and doesn't hide one that is" {
+  for (topic, line, feature) in [
+    (Topic.sandwich, "it can be eaten", Feature.edible),
+    (Topic.chair, "it can be sat on", Feature.sittable),
+    (Topic.chair, "you can sit on it", Feature.sittable),
+  ] {
+    expect_meaning(topic, line, :has(feature))
+    expect reading(topic, "{line} and it can be portable") == is_that_required
+  }
+}
+
 // How a definition was put together, by lines and by added clauses.
 type Recipe =
   | feature(u8)
