@@ -57,6 +57,7 @@
   than 100 brackets open at once.
 - A line that he can't use changes nothing, and stays out of the dialogue. That includes a ruling
   before the first definition, and a yes or no with anything but the verdict after it.
+- "Can be" is refused anywhere in a definition, even in "something can be a chair if it has legs".
 - An opening "no" starts a definition only if a feature comes next, or next inside a bracket, as in
   "no meat". So "no its not bread", "no (it has no bread)" and "no - sweet" are refused.
 - A ruling may stop at "is" or "is not", as in "it is", but "it is a" is unfinished and is refused.

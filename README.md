@@ -42,7 +42,7 @@ doubt. Your definition means what he reads back, so check it.
 
 - In the pet exam, `by a person` and `by a human` add nothing, except that `kept by` either one means
   "has an owner". `Human` or `person` describes the thing itself only as a whole phrase, alone or
-  after `is` or `not`. He refuses any other use, such as `with a person` or `a human owner`.
+  after `is`, `be` or `not`. He refuses any other use, such as `with a person` or `a human owner`.
   `Non-human` can go anywhere.
 - A denial covers the next feature, and those that are directly beside it or tied to it by `of`, as
   in `not two slices of bread`. Articles don't count. It stops at any other word, and before a
@@ -67,6 +67,9 @@ doubt. Your definition means what he reads back, so check it.
 - The first side of an `either` runs as far as its `or`, as in
   `edible and either bread and meat or a filling`. He refuses an `either` that's left with no `or`,
   as in `either bread with meat or a bun`, where `with` takes it.
+- He refuses a definition with `can have`, `can be` or `not have to`, and asks for `must` or
+  `must not`. Only an unknown word is reported first. `Can be eaten`, `can be sat on` and
+  `you can sit on` name features, and `cannot` and `can't` deny them.
 
 ## What's proved
 The proofs start from what he took your line to be, and stop before his choices are put into words.

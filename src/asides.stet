@@ -51,6 +51,8 @@ pub fn explain(confusion: Confusion) -> Text {
     :unknown_example => "He has no example by that name. Call it exactly what he called it."
     :bad_definition(:unknown_word(word)) =>
       "He doesn't know the word \"{printf.replace_control_chars(word)}\". Type features for a list."
+    :bad_definition(:optional_feature) =>
+      `Is that required? Say "must" or "must not", or leave it out.`
     :bad_definition(:unclear_human) => `Who is the human? Say "is human" or "has an owner".`
     :bad_definition(:lone_either) =>
       `Which "or" goes with that "either"? Put each side in brackets.`

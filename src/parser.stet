@@ -7,6 +7,7 @@ import ./tokens { Joint, Kind, Token }
 
 pub type Problem =
   | unknown_word(Text)
+  | optional_feature
   | unclear_human
   | lone_either
   | missing_feature
@@ -36,6 +37,8 @@ pub fn parse_clause(topic: Topic, line: [Text]) -> Definition {
 
 fn read_tokens(topic: Topic, line: [Text]) -> List<Token> {
   var found = tokens.read(topic, line) catch e { fail Problem.unknown_word(e.word) }
+  if phrasing.has_optional_feature(line) { fail Problem.optional_feature }
+
   phrasing.spell_out_nors(edit found)
   phrasing.resolve_commas(edit found)
   if phrasing.has_unclear_human(found) { fail Problem.unclear_human }

@@ -21,6 +21,19 @@ pub fn has_own_sign(line: [Token], at: Int) -> Bool {
   token.kind is :negation or token.words is ["with" | "without"]
 }
 
+// Whether the line says what a thing may be or have, without saying that it must.
+pub fn has_optional_feature(line: [Text]) -> Bool {
+  for at in 0..line.size {
+    match line[at..] {
+      ["can", "be", "eaten", ..] | ["can", "be", "sat", "on", ..] => {}
+      ["can", "have" | "be", ..] | ["not", "have", "to", ..] => return true
+      else => {}
+    }
+  }
+
+  false
+}
+
 // Whether the line mentions a human who might not be the thing that's being defined.
 pub fn has_unclear_human(line: [Token]) -> Bool {
   for at, token in line {
@@ -30,13 +43,16 @@ pub fn has_unclear_human(line: [Token]) -> Bool {
   false
 }
 
-// Whether this feature is a whole phrase, alone or after "is" or "not".
+// Whether this feature is a whole phrase, alone or after "is", "be" or "not".
 fn describes_thing(line: [Token], at: Size) -> Bool {
   require at < line.size
 
   if not ends_phrase(line, at) { return false }
 
-  if line[at].padding.last_where(word => not is_article(word)) is some(word) { return word == "is" }
+  if line[at].padding.last_where(word => not is_article(word)) is some(word) {
+    return word is "is" | "be"
+  }
+
   if line.get(at - 1) is some(previous) {
     if previous.words is ["not"] { return true }
     if not is_joining(previous) { return false }
