@@ -841,6 +841,13 @@ test "a feature that's named with can isn't optional, and doesn't hide one that 
   }
 }
 
+test "he doesn't find an owner in its own cage, or life in living in a house" {
+  expect reading(:pet, "an animal that has its own cage") == "is an animal and is confined"
+  expect reading(:pet, "an animal not living in a house") == "is an animal and is not in the house"
+  expect reading(:pet, "a living animal that you own")
+    == "is alive and is an animal and has an owner"
+}
+
 // How a definition was put together, by lines and by added clauses.
 type Recipe =
   | feature(u8)
