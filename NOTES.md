@@ -57,6 +57,8 @@
   than 100 brackets open at once.
 - A line that he can't use changes nothing, and stays out of the dialogue. That includes a ruling
   before the first definition, and a yes or no with anything but the verdict after it.
+- Where "own" or "living" adds nothing, it's treated as "kept" is. It stops a denial, isn't plain after
+  an "or", and doesn't start a phrase that an opening list shares.
 - "Can be" is refused anywhere in a definition, even in "something can be a chair if it has legs".
 - An opening "no" starts a definition only if a feature comes next, or next inside a bracket, as in
   "no meat". So "no its not bread", "no (it has no bread)" and "no - sweet" are refused.

@@ -44,6 +44,8 @@ doubt. Your definition means what he reads back, so check it.
   "has an owner". `Human` or `person` describes the thing itself only as a whole phrase, alone or
   after `is`, `be` or `not`. He refuses any other use, such as `with a person` or `a human owner`.
   `Non-human` can go anywhere.
+- In the pet exam, `own` adds nothing straight after `its`, and `living` adds nothing straight before
+  `in`, `at` or `indoors`.
 - A denial covers the next feature, and those that are directly beside it or tied to it by `of`, as
   in `not two slices of bread`. Articles don't count. It stops at any other word, and before a
   feature that starts with `between`, `for`, `at`, `made` or `designed`. What follows is one more

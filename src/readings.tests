@@ -51,9 +51,9 @@ fn names(topic: Topic) -> List<Said> {
   all.filter(name => not name.text.is_empty())
 }
 
-// Leaves out the two names that can't stand just anywhere, which have tests of their own.
+// Leaves out the names that can't stand just anywhere, which have tests of their own.
 fn plain_names(topic: Topic) -> List<Said> {
-  names(topic).filter(name => name.text is not "human" | "person")
+  names(topic).filter(name => topic is not :pet or name.text is not "human" | "person" | "living")
 }
 
 fn pick<T: Copy>(choices: [T], draw: u8) -> T { choices[Int(draw) % choices.size] }

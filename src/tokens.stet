@@ -30,7 +30,16 @@ pub type Joint = loose_or | loose_and | tight_or | tight_and
 
 pub data UnknownWord { word: Text }
 
-type Phrase { words: List<Text>, kinds: List<Kind> }
+type Phrase {
+  words: List<Text>,
+  kinds: List<Kind>,
+  next_word: Text? = none,  // a word that has to follow it, but isn't part of it
+}
+
+fn Phrase.starts(self, line: [Text]) -> Bool {
+  line.first_items(@words.size) == @words
+    and (@next_word is none or line.get(@words.size) == @next_word)
+}
 
 // Words that can be left out without changing what a definition admits.
 const padding = "a/an/the/some/any/it/its/is/are/be/has/have/having/does/do/can/must/that/which"
@@ -51,7 +60,13 @@ fn after_pause(spellings: Str, kinds: [Kind]) -> List<Phrase> {
 
 fn vocabulary(topic: Topic) -> List<Phrase> {
   var known = phrases(padding, [])
-  if topic is :pet { known += phrases("by a person/by a human", []) }
+  if topic is :pet {
+    known += phrases("by a person/by a human/its own", [])
+    for next_word in ["in", "at", "indoors"] {
+      known.push(Phrase { words: ["living"], kinds: [], next_word })
+    }
+  }
+
   known += phrases("and/&", [:joint(:tight_and)])
   known += phrases("or", [:joint(:tight_or)])
   known += phrases(";/but", [:joint(:loose_and)]) + after_pause("and/but", [:joint(:loose_and)])
@@ -84,8 +99,8 @@ fn without_preamble(topic: Topic, line: [Text]) -> [Text] {
 }
 
 fn longest_phrase(known: [Phrase], line: [Text]) -> Phrase? {
-  matches = known.filter(phrase => line.first_items(phrase.words.size) == phrase.words)
-  matches.max_by(phrase => phrase.words.size)
+  matches = known.filter(phrase => phrase.starts(line))
+  matches.max_by(phrase => (phrase.words.size, phrase.next_word is not none))
 }
 
 // Whether the line starts with words that he knows, and that don't name a feature.
