@@ -79,6 +79,12 @@ test "a line that starts with a joining word adds to the definition" {
   expect heard("unless") == :unclear(:bad_definition(:missing_feature))
 }
 
+test "an exception can be added with except" {
+  line = each("except hot", "but not if hot")
+  expect heard(line) == :statement(:extension(:exception, defined("hot")))
+  expect heard("but not hot") == :statement(:extension(:condition, defined("not hot")))
+}
+
 expect heard("") == :blank
 expect heard("?") == :command(:help)
 expect heard("I give up!") == :command(:quit)
