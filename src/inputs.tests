@@ -85,6 +85,18 @@ test "an exception can be added with except" {
   expect heard("but not hot") == :statement(:extension(:condition, defined("not hot")))
 }
 
+test "every way to say unless does just what it does, first in a line or later" (draws: List<u8>) {
+  known = "hot/sweet/it is/not/or/and/,/unless/can be/mustard/a sandwich".split('/').list()
+  jumble = draws.map(draw => known[Int(draw) % known.size])
+  for size in 0..=4 {
+    rest = jumble.first_items(size).join(" ")
+    for opening in ["Except", "except if", "except when", "but not if", "But not when"] {
+      expect heard("{opening} {rest}") == heard("unless {rest}")
+      expect heard("bread {opening} {rest}") == heard("bread unless {rest}")
+    }
+  }
+}
+
 expect heard("") == :blank
 expect heard("?") == :command(:help)
 expect heard("I give up!") == :command(:quit)
