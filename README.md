@@ -38,7 +38,8 @@ his whole cabinet without overruling him. It can be done in all three.
 
 ## How he reads
 English can't always settle what you meant, so he reads by fixed rules, and brackets settle any
-doubt. Your definition means what he reads back, so check it.
+doubt. Your definition means what he reads back, so check it. Unless they say otherwise, the rules
+apply to added clauses too.
 
 - In the pet exam, `by a person` and `by a human` add nothing, except that `kept by` either one means
   "has an owner". `Human` or `person` describes the thing itself only as a whole phrase, alone or
@@ -72,6 +73,8 @@ doubt. Your definition means what he reads back, so check it.
 - He refuses a definition with `can have`, `can be` or `not have to`, and asks for `must` or
   `must not`. Only an unknown word is reported first. `Can be eaten`, `can be sat on` and
   `you can sit on` name features, and `cannot` and `can't` deny them.
+- A line that starts with `except`, `except if`, `except when`, `but not if` or `but not when` does
+  just what it would with `unless`. `But not hot` adds a condition.
 
 ## What's proved
 The proofs start from what he took your line to be, and stop before his choices are put into words.

@@ -73,10 +73,13 @@ fn read_definition(topic: Topic, line: [Text]) -> Input {
 
 // A line that starts with a joining word carries on from the current definition.
 fn parse_definition(topic: Topic, line: [Text]) -> Statement {
+  if tokens.after_unless(line) is some(clause) {
+    return :extension(:exception, parser.parse_clause(topic, clause))
+  }
+
   match line {
     ["and" | "but", ..] => :extension(:condition, parser.parse_clause(topic, line[1..]))
     ["or", ..] => :extension(:alternative, parser.parse_clause(topic, line[1..]))
-    ["unless", ..] => :extension(:exception, parser.parse_clause(topic, line[1..]))
     else => :definition(parser.parse(topic, line))
   }
 }

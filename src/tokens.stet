@@ -108,6 +108,12 @@ pub fn starts_with_grammar(topic: Topic, line: [Text]) -> Bool {
   longest_phrase(vocabulary(topic), line) is some(phrase) and phrase.kinds is not [:feature(_, _)]
 }
 
+// If the line starts with any of the ways to say "unless", returns the rest of it.
+pub fn after_unless(line: [Text]) -> [Text]? {
+  opening = try longest_phrase(phrases(exceptions, [:unless]), line)
+  line[opening.words.size..]
+}
+
 pub fn read(topic: Topic, line: [Text]) -> List<Token> {
   known = vocabulary(topic)
   var tokens = List<Token>(), rest = without_preamble(topic, line), after_token = rest
