@@ -60,6 +60,17 @@ test "100 brackets may be open at once, and no more" {
   expect heard("({line})") == :unclear(:bad_definition(:too_deep))
 }
 
+test "a plain list is a level, but isn't one of the open brackets" {
+  list = Definition.any_of([:has(:meat), :has(:cheese)])
+  expect heard("{"(".repeat(100)}has meat or cheese{")".repeat(100)}")
+    == :statement(:definition(list))
+
+  line = "not ".repeat(99) + "meat or cheese"
+  :statement(:definition(definition)) = heard(line) else panic("he refused it")
+  expect_reading_accepted(definition)
+  expect heard("not {line}") == :unclear(:bad_definition(:too_deep))
+}
+
 // Types a definition or a clause, and returns the thesis that he reads back.
 fn read_back(edit session: Session, line: Str) -> Text {
   [:examiner(speech), ..] = session.respond(line) else panic("he refused it")

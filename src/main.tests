@@ -177,3 +177,51 @@ test "he raises the right cases against a definition with a list" with scenarios
     ("edible but hot, sweet, or wrapped", "That does not dispose of a ham sandwich."),
   ])
 }
+
+test "he raises the right cases against a definition with a plain list" with scenarios {
+  expect_replies(:chair, [
+    ("furniture with no back or arms", "since it has a back. Is a kitchen chair"),
+    ("a seat that doesn't have arms, wheels, or legs", "since it has legs. Is a kitchen chair"),
+    ("a seat with no arms or wheels for one person", "Is a horse"),
+    ("and not padded or wooden", "excludes it, since it is wooden."),
+  ])
+  expect_replies(:chair, [
+    ("furniture that has a back or arms", "Is a park bench"),
+    ("a seat that has legs and is made of wood or padded", "Is a grandfather"),
+    ("unless it has wheels or arms and is fixed", "is padded and is movable. Is a grandfather"),
+  ])
+  expect_replies(:sandwich, [
+    ("a filling that is hot or sweet between two slices of bread", "Is a ham sandwich"),
+    ("bread that has no sweet filling or cheese", "Is a grilled cheese"),
+    ("bread that has meat or a bun that has cheese", "since it has no meat and has no bun."),
+    ("it has no meat or has cheese", "since it has meat and has no cheese."),
+    ("bread and either not hot or sweet", "since it is hot and is not sweet."),
+  ])
+}
+
+test "he asks about an optional feature, and the exam goes on" with scenarios {
+  expect_replies(:chair, [
+    ("a seat that can have arms", "[Is that required?"),
+    ("furniture that can be sat on", "So a thing is a chair when"),
+    ("a seat that doesn't have to have arms", "[Is that required?"),
+    ("and it can be padded", "[Is that required?"),
+    ("and it can't have wheels", "when it is furniture and can be sat on and has no wheels."),
+  ])
+  expect_replies(:pet, [
+    ("an animal that has its own cage", "since it is not confined. Is a family spaniel"),
+    ("an animal not living in a house", "since it is in the house. Is a family spaniel"),
+    ("a living animal that you own", "Is a dairy cow"),
+    ("and it can be human", "[Is that required?"),
+    ("and it must not be human", "and is not human. Is a dairy cow"),
+  ])
+}
+
+test "except adds an exception, and but not a condition" with scenarios {
+  expect_replies(:sandwich, [
+    ("bread", "Is a wallet"),
+    ("except hot", "has bread, unless it is hot."),
+    ("but not if it is sweet", "has bread, unless it is hot or is sweet."),
+    ("except when it is wrapped or folded", "is hot or is sweet or is wrapped or is folded."),
+    ("but not open", "has bread and is not open-faced, unless it is hot"),
+  ])
+}

@@ -39,3 +39,15 @@ expect_text 'or has cheese) and has a bun.'
 "$PROGRAM" < in > out
 expect_text 'nested too deeply'
 expect_text 'After 1051 attempts'
+
+# A very long plain list, and very many short ones.
+{
+  printf 'either hot or no '
+  yes 'meat,' | head -n 100000 | tr '\n' ' '
+  echo 'or cheese in a bun'
+  yes 'bread that has meat or cheese,' | head -n 50000 | tr '\n' ' '
+  echo sweet
+} > in
+"$PROGRAM" < in > out
+expect_text 'or has cheese)) and has a bun.'
+expect_text 'and has bread and (has meat or has cheese) and is sweet.'
