@@ -1,5 +1,13 @@
 # Notes
 
+## Open questions about the spec
+- **What does a comma before a plain list stand for?** It looks past the list, as it would past a
+  bracket. So "furniture, which has a back or arms" has to be furniture, and "a seat, no arms or wheels"
+  has to be a seat. But then "tame, has a name or works" has to be tame too.
+- **Whose is the list in "with meat or a filling that is hot or sweet"?** The whole thing's, as it is
+  with brackets round "hot or sweet", since a bracket ends the alternatives of "with" or "either".
+  It could go to just the filling.
+
 ## Rules that must always hold
 1. Every case that he raises really conflicts with my definition: it goes against my own ruling on
    that case or, if I've given none, against the view in his cabinet.
@@ -23,9 +31,8 @@
 - A plain list ends before an alternative that isn't plain, so "no arms or legs or has wheels" admits
   anything with wheels. "Can be eaten" is one feature with a verb of its own, so it isn't plain after
   an "or", and its "be" starts no list.
-- A comma outside a plain list looks past it, as it would past a bracket. So "a seat, no arms or
-  wheels" has to be a seat. Two phrases joined by ", or" aren't a plain list, so "tame, has a name,
-  or works" is three alternatives.
+- In a plain list, as in any, a ", or" takes three or more single features. So it divides the line in
+  "no sweet filling, cheese, or meat", and "tame, has a name, or works" is three alternatives.
 - "Either" keeps just the one "or" that it would have if there were no plain lists. So "either padded
   or no arms or wheels" denies the wheels too.
 - Once a denial has stopped, an "or" belongs where it would if "and" had been typed at the stop. So
@@ -37,7 +44,7 @@
   without wheels" is a seat that lacks one or the other.
 - "Human" is a whole phrase if a denial wouldn't run on from it. It's alone at the start, or after a
   joining word or an opening bracket, unless a verb such as "is", "has" or "must" comes next. So
-  "neither human nor wild" is read, and "no human", "must be human" and "a person has it" are refused.
+  "neither human nor wild" and "must be human" are read, and "no human" and "a person has it" aren't.
 - A phrase is "straight after" an opening list even if a comma comes first. So "meat or cheese, in a
   bun" needs the bun, unless a later "or" makes that comma part of the list. The list may also start
   with "either" or "with".
