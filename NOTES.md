@@ -1,12 +1,8 @@
 # Notes
 
 ## Open questions about the spec
-- **What does a comma before a plain list stand for?** It looks past the list, as it would past a
-  bracket. So "furniture, which has a back or arms" has to be furniture, and "a seat, no arms or wheels"
-  has to be a seat. But then "tame, has a name or works" has to be tame too.
-- **Whose is the list in "with meat or a filling that is hot or sweet"?** The whole thing's, as it is
-  with brackets round "hot or sweet", since a bracket ends the alternatives of "with" or "either".
-  It could go to just the filling.
+- **Is `drop not cold` one feature or its denial?** It denies "hot" twice. He takes it as `drop hot`,
+  however many denials there are, since a definition that says "not cold" invites it. He could refuse it.
 
 ## Rules that must always hold
 1. Every case that he raises really conflicts with my definition: it goes against my own ruling on
@@ -17,6 +13,9 @@
 5. My definition means what he reads back to me, and he never skips a word that he doesn't know.
    Typing his reading back gives the same definition.
 6. I can always finish: whatever I've ruled, some definition fits it.
+7. Typing a hint deals with the case at hand, settles just as many as it says, and never breaks a case
+   that I had right.
+8. Whatever I've ruled, following hints finishes the exam, unless my definition gets too deep.
 
 ## Other rules
 - Equally embarrassing cases come in the cabinet's order, so the same lines always give the same exam.
@@ -33,6 +32,10 @@
   an "or", and its "be" starts no list.
 - In a plain list, as in any, a ", or" takes three or more single features. So it divides the line in
   "no sweet filling, cheese, or meat", and "tame, has a name, or works" is three alternatives.
+- A comma before a plain list looks past it, as it would past a bracket. So "furniture, which has a
+  back or arms" has to be furniture, and "tame, has a name or works" has to be tame.
+- A plain list ends the alternatives of "with" or "either", as a bracket does. So in "with meat or a
+  filling that is hot or sweet", it's the whole thing that's hot or sweet.
 - "Either" keeps just the one "or" that it would have if there were no plain lists. So "either padded
   or no arms or wheels" denies the wheels too.
 - Once a denial has stopped, an "or" belongs where it would if "and" had been typed at the stop. So
@@ -72,6 +75,20 @@
 - A ruling may stop at "is" or "is not", as in "it is", but "it is a" is unfinished and is refused.
 - Just after a concession he wants an amendment, and doesn't take a bare yes or no as a ruling.
 - `reverse` applies to the ruling that he's holding against you, or else to one that you've just given.
+- A drop is an amendment. He answers as if what's left had been typed, it counts as an attempt, and
+  the dialogue has the words that were typed.
+- A drop is refused for the first of these that applies: it has an unknown word, it isn't one feature
+  or its denial, there's no definition yet, the definition doesn't mention the feature, or nothing
+  would be left. Whatever else he'd refuse in a clause, such as "can be hot", isn't one feature.
+- A hint names a feature to drop in the words that `features` uses. A clause's facts come in the order
+  of `features`, and are worded as in his readings.
+- A tie between hints goes to the line whose first differing feature comes earlier in `features`.
+- A hint's "unless" is turned round if its only fact is a feature that the case lacks, as in "and it
+  is edible".
+- If he'd refuse the line that he picked as too deep, he asks for a new definition, and doesn't try
+  another line. That doesn't count as a hint, and nor does asking before the first definition.
+- Asking for a hint again before the next definition or ruling counts only once. A clause or a drop is
+  a definition, a reversal or a repeated ruling is a ruling, and a line that he refuses is neither.
 - He cites a ruling as a precedent if its example differs from the case at hand in at most two features.
 - The exam ends as soon as he has nothing left. The end of the input counts as `quit`. So does
   input that can't be read, which also gives an error and exit code 1. Nothing is saved.
