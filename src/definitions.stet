@@ -102,6 +102,35 @@ pub fn Definition.extended(self, addition: Addition, clause: Definition) -> Defi
   }
 }
 
+pub fn Definition.mentions(self, feature: Feature) -> Bool {
+  match self {
+    :has(mentioned) => mentioned == feature
+    :negated(inner) => inner.mentions(feature)
+    :all_of(parts) | :any_of(parts) => parts.any(part => part.mentions(feature))
+    :unless(rule, exception) => rule.mentions(feature) or exception.mentions(feature)
+  }
+}
+
+// What's left once every mention of the feature is taken out, or none if nothing is. It's grouped
+// as it would be if it were typed, so it nests no deeper than before.
+pub fn Definition.without(self, feature: Feature) -> Definition? {
+  match self {
+    :has(mentioned) => if mentioned == feature { none } else { self }
+    :negated(inner) => :negated(try inner.without(feature))
+    :all_of(parts) | :any_of(parts) => {
+      left = parts.filter_map(part => part.without(feature))
+      if left.is_empty() { return none }
+      if self is :all_of(_) { conjunction(left) } else { disjunction(left) }
+    }
+    :unless(rule, exception) => match (rule.without(feature), exception.without(feature)) {
+      (some(rule_left), some(exception_left)) => :unless(rule_left, exception_left)
+      (some(rule_left), none) => rule_left
+      (none, some(exception_left)) => :negated(exception_left)
+      (none, none) => none
+    }
+  }
+}
+
 // Whether the definition mentions the feature at a place that counts toward this verdict on the
 // thing, as does every group around that place.
 spec fn supports(

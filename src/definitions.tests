@@ -1,3 +1,5 @@
+import ./helpers { defined }
+
 fn savory_bread() -> Definition {
   :unless(:all_of([:has(:bread), :any_of([:has(:meat), :has(:cheese)])]), :has(:sweet))
 }
@@ -47,3 +49,33 @@ expect Definition.negated(:has(:bread)).wording() == "has no bread"
 
 expect Definition.negated(:any_of([:has(:hot), :has(:sweet)])).wording()
   == "is not such that (it is hot or is sweet)"
+
+test "a feature goes from everywhere, and takes any group that it empties" {
+  for (before, after) in [
+    ("bread and (meat or (cheese and hot))", "bread and (meat or cheese)"),
+    ("hot or (bread and cold) or (sweet unless hot)", "bread or sweet"),
+    ("bread and not (hot or not (hot and cold))", "bread"),
+    ("bread and not (hot or sweet)", "bread and not sweet"),
+    ("bread unless hot", "bread"),
+    ("hot unless sweet or wrapped", "not (sweet or wrapped)"),
+    ("bread unless hot unless sweet", "bread unless not sweet"),
+    ("bread and (hot or (meat and cheese))", "bread and meat and cheese"),
+  ] {
+    expect defined(before).without(:hot) == defined(after)
+  }
+}
+
+test "nothing else is simplified when a feature goes" {
+  for (before, after) in [
+    ("hot unless not sweet", "not not sweet"),
+    ("bread and (bread or hot)", "bread and bread"),
+    ("bread and (no bread, or hot)", "bread and no bread"),
+    ("(bread unless sweet) and hot unless meat", "(bread unless sweet) unless meat"),
+  ] {
+    expect defined(before).without(:hot) == defined(after)
+  }
+}
+
+test "nothing is left of a definition with only that feature" {
+  expect defined(each("hot", "cold", "hot or cold", "not (hot unless cold)")).without(:hot) is none
+}

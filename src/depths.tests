@@ -1,6 +1,7 @@
 // However deeply a definition nests, he either refuses it or accepts his own reading of it.
 import ./definitions { Definition }
 import ./english
+import ./features { Feature }
 import ./inputs { Input }
 import ./sessions { Session }
 
@@ -52,6 +53,15 @@ test "a definition may nest 100 levels deep in any way, and no deeper" {
   expect_reading_accepted(definition)
   expect heard(nested("bread", wrappings, 101)) == :unclear(:bad_definition(:too_deep))
   expect heard(nested("breadless", wrappings, 100)) == :unclear(:bad_definition(:too_deep))
+}
+
+test "what's left of the deepest definition without a feature can be typed" {
+  wrappings = [each(Wrapping.all), each(Wrapping.all)]
+  line = nested("bread", wrappings, 100)
+  :statement(:definition(definition)) = heard(line) else panic("he refused it")
+  for feature in [Feature.bread, :hot, :sweet, :meat, :bun] {
+    if definition.without(feature) is some(left) { expect_reading_accepted(left) }
+  }
 }
 
 test "100 brackets may be open at once, and no more" {

@@ -104,6 +104,22 @@ test "typing what was read back gives the same definition" (line: Line) {
   }
 }
 
+test "what's left without a feature is just what typing it would give" (line: Line) {
+  definition = parse(:sandwich, words.split(line.typed().replace("either", "with")))
+  known = [Feature.bread, :hot, :sweet]
+  for dropped in known {
+    others = known.filter(feature => feature != dropped and definition.mentions(feature))
+    left = definition.without(dropped) else {
+      expect others.is_empty()
+      continue
+    }
+
+    expect known.filter(feature => left.mentions(feature)) == others
+    expect (left == definition) == not definition.mentions(dropped)
+    expect parse(:sandwich, words.split(left.wording())) == left
+  }
+}
+
 test "an unknown word is never skipped" (before: Line, after: Line) {
   expect read_back("{before.typed()} rarely {after.typed()}") fails Problem.unknown_word("rarely")
 }
