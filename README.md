@@ -25,6 +25,7 @@ A sitting goes like this, with some of his lines cut:
 |-|-|
 | `bread and (meat or cheese) unless sweet` | give a definition, or replace it |
 | `and edible`, `or wrapped`, `unless hot` | add to it |
+| `drop hot` | take a feature out of it |
 | `yes`, `no` | rule on the case that he has asked about |
 | `a hot dog is not a sandwich` | rule on any of his examples by name |
 | `reverse` | turn the ruling under discussion into its opposite |
@@ -35,6 +36,12 @@ Ctrl-C ends the exam at once, with no dialogue.
 
 You may disagree with him about anything, and he'll hold you to it. To pass with distinction, fit
 his whole cabinet without overruling him. It can be done in all three.
+
+## Repairing a definition
+`drop FEATURE` takes every mention of one feature out of your definition, and he answers as if you'd
+typed what's left. Name it as you would in an added clause, denied or not: `drop hot`, `drop cold` and
+`drop "is not hot"` are the same. A group with nothing left in it goes, with any `not` before it.
+`A unless B` becomes `A` if B goes, and `not B` if A goes. Nothing else is simplified.
 
 ## How he reads
 English can't always settle what you meant, so he reads by fixed rules, and brackets settle any

@@ -24,6 +24,7 @@ pub fn help(topic: Topic) -> Text {
   [
     "A definition replaces your last one, as in:\n{sample_definition(topic)}",
     "and ..., or ..., unless ...: add to your definition.",
+    "drop FEATURE: take a feature out of your definition.",
     "yes, no: rule on the case that he has asked about.",
     "NAME is (or is not) a {topic.name}: rule on any case by name.",
     "reverse: turn the ruling under discussion into its opposite.",
@@ -49,6 +50,7 @@ pub fn explain(confusion: Confusion) -> Text {
   match confusion {
     :qualified_answer => "One thing at a time: type just yes, just no, or just a definition."
     :unknown_example => "He has no example by that name. Call it exactly what he called it."
+    :not_one_feature => "Name one feature to drop."
     :bad_definition(:unknown_word(word)) =>
       "He doesn't know the word \"{printf.replace_control_chars(word)}\". Type features for a list."
     :bad_definition(:optional_feature) =>
@@ -64,9 +66,14 @@ pub fn explain(confusion: Confusion) -> Text {
 }
 
 // Why the exam had no place for a statement that he understood.
-pub fn refusal(statement: Statement) -> Text {
+pub fn refusal(statement: Statement, exam: Exam) -> Text {
   match statement {
     :definition(_) | :extension(_, _) => explain(:bad_definition(:too_deep))
+    :drop(feature) => if exam.position.definition.mentions(feature) {
+      "That would leave nothing. Type a new definition."
+    } else {
+      "Your definition doesn't mention that."
+    }
     :reversal => "No ruling of yours is under discussion."
     :answer(_) | :ruling(_, _) =>
       "You have ruled already. Amend your definition, or type reverse to change your ruling."

@@ -1,12 +1,14 @@
 // The record of an exam. Only this module can change it, and only for something the student said.
 import ./definitions { Addition, Definition, is_extension }
 import ./examples { Example }
+import ./features { Feature }
 import ./positions { Position, conflicts, is_first_worst }
 
 // What a student can say on the record.
 pub type Statement =
   | definition(Definition)
   | extension(Addition, clause: Definition)
+  | drop(Feature)
   | answer(Bool)                   // yes or no
   | ruling(Example, counts: Bool)  // a whole sentence, which names its example
   | reversal
@@ -79,6 +81,14 @@ pub spec fn amounts_to(statement: Statement, exam: Exam, heard: Move?) -> Bool {
       is_extension(extended, exam.position.definition, addition, clause)
         and if extended.is_too_deep() { heard is none } else { heard == :define(extended) }
     }
+    :drop(feature) => {
+      before = exam.position.definition
+      if before.mentions(feature) and before.without(feature) is some(left) {
+        heard == :define(left)
+      } else {
+        heard is none
+      }
+    }
     :ruling(example, counts) => heard == :rule(example, counts)
     :answer(counts) => heard == open_case(exam).map(asked => Move.rule(asked, counts))
     :reversal => if case_under_discussion(exam) is some(example) {
@@ -111,8 +121,8 @@ fn Exam.reversal(self) -> Move? {
   if @moves.last() is some(:rule(example, ruled)) { :rule(example, not ruled) } else { none }
 }
 
-// Records a statement. Returns none if there's nothing for it to answer or to reverse, or if it
-// would make the definition too deep.
+// Records a statement. Returns none if there's nothing for it to answer, to reverse or to drop, or
+// if it would make the definition too deep or leave nothing of it.
 pub fn Exam.hear(edit self, statement: Statement) -> Move? {
   claim @cabinet == old @cabinet
   claim @moves == if result is some(move) { old @moves + [move] } else { old @moves }
@@ -133,6 +143,10 @@ pub fn Exam.hear(edit self, statement: Statement) -> Move? {
       extended = @position.definition.extended(addition, clause)
       if extended.is_too_deep() { return none }
       :define(extended)
+    }
+    :drop(feature) => {
+      if not @position.definition.mentions(feature) { return none }
+      :define(try @position.definition.without(feature))
     }
     :ruling(example, counts) => :rule(example, counts)
     :answer(counts) => :rule(try @question(), counts)

@@ -1,8 +1,9 @@
 // Works out what kind of thing the student has typed. A line counts as a ruling only if all of it
 // is one, since a guess here could put words in the student's mouth.
+import ./definitions { Definition }
 import ./examples { Example }
 import ./exams { Statement }
-import ./features { Topic }
+import ./features { Feature, Topic }
 import ./parser
 import ./tokens
 import ./words
@@ -15,7 +16,12 @@ pub table Command | spellings: Str {
 }
 
 pub type Input = blank | command(Command) | statement(Statement) | unclear(Confusion)
-pub type Confusion = qualified_answer | unknown_example | bad_definition(parser.Problem)
+
+pub type Confusion =
+  | qualified_answer
+  | unknown_example
+  | not_one_feature
+  | bad_definition(parser.Problem)
 
 const assents = "yes/y/certainly/of course/obviously"
 const denials = "no/n/certainly not/of course not/obviously not"
@@ -31,6 +37,7 @@ pub fn read(topic: Topic, cabinet: [Example], typed: Str) -> Input {
   }
 
   if whole == "reverse" { return :statement(:reversal) }
+  if line is ["drop", ..] { return read_drop(topic, line[1..]) }
   if assents.split('/').has(whole) { return :statement(:answer(true)) }
   if denials.split('/').has(whole) { return :statement(:answer(false)) }
 
@@ -64,6 +71,24 @@ fn is_reason(topic: Topic, rest: [Text], typed: Str) -> Bool {
 
   start = rest.find_where(word => word != "(") else return false
   rest[start] is "?" | "because" or tokens.starts_with_grammar(topic, rest[start..])
+}
+
+fn read_drop(topic: Topic, rest: [Text]) -> Input {
+  clause = parser.parse_clause(topic, rest) catch e {
+    return :unclear(if e is :unknown_word(_) { :bad_definition(e) } else { :not_one_feature })
+  }
+
+  feature = lone_feature(clause) else return :unclear(:not_one_feature)
+  :statement(:drop(feature))
+}
+
+// "Not cold" denies "hot" twice, and still names just that feature.
+fn lone_feature(clause: Definition) -> Feature? {
+  match clause {
+    :has(feature) => feature
+    :negated(inner) => lone_feature(inner)
+    :all_of(_) | :any_of(_) | :unless(_, _) => none
+  }
 }
 
 fn read_definition(topic: Topic, line: [Text]) -> Input {

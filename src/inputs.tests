@@ -1,4 +1,5 @@
 import ./cabinets
+import ./features { Feature }
 import ./helpers { defined, named }
 
 fn heard(line: Str) -> Input { read(:sandwich, cabinets.of(:sandwich), line) }
@@ -95,6 +96,43 @@ test "every way to say unless does just what it does, first in a line or later" 
       expect heard("bread {opening} {rest}") == heard("bread unless {rest}")
     }
   }
+}
+
+test "a feature can be dropped by any of its names, denied or not" {
+  feature = each(Feature.all)
+  names = "{feature.present}/{feature.absent}/{feature.synonyms}/{feature.opposites}"
+  for name in names.trim_suffix("/").split('/') {
+    for line in ["drop {name}", "Drop \"{name}\".", "drop not {name}", "drop ({name})"] {
+      expect read(feature.topic, cabinets.of(feature.topic), line) == :statement(:drop(feature))
+    }
+  }
+}
+
+test "a drop has to name just one feature" {
+  for line in [
+    "drop",
+    "drop the",
+    "drop not",
+    "drop hot and sweet",
+    "drop hot or hot",
+    "drop sweet filling",
+    "drop no meat or cheese",
+    "drop hot unless sweet",
+    "drop and hot",
+    "drop (hot",
+    "drop either hot",
+    "drop can be hot",
+    "drop {"not ".repeat(101)}hot",
+  ] {
+    expect heard(line) == :unclear(:not_one_feature)
+  }
+
+  expect read(:pet, [], "drop with a person") == :unclear(:not_one_feature)
+}
+
+test "an unknown word in a drop is reported first" {
+  line = each("drop mustard", "drop (hot and mustard", "drop mustard is a sandwich")
+  expect heard(line) == :unclear(:bad_definition(:unknown_word("mustard")))
 }
 
 expect heard("") == :blank

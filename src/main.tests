@@ -225,3 +225,38 @@ test "except adds an exception, and but not a condition" with scenarios {
     ("but not open", "has bread and is not open-faced, unless it is hot"),
   ])
 }
+
+test "features can be dropped one at a time" with scenarios {
+  expect_replies(:sandwich, [
+    ("bread and (meat or (cheese and hot)) unless sweet or (wrapped and hot)", "Is a jam sandwich"),
+    (
+      "drop meat",
+      "when it has bread and has cheese and is hot, unless it is sweet or (is wrapped and is hot).",
+    ),
+    ("drop cold", "when it has bread and has cheese, unless it is sweet or is wrapped."),
+    (`drop "is not sweet"`, "when it has bread and has cheese, unless it is wrapped."),
+    ("drop wrapped", "when it has bread and has cheese. That does not dispose of a ham sandwich."),
+  ])
+  expect_replies(:pet, [
+    ("an animal that is loved", "Is a baby a pet?"),
+    ("no", "It will have to be amended."),
+    ("an animal that is loved and not human", "Is a hamster that nobody likes a pet?"),
+    ("drop human", "You have tried that already, but as you wish: a thing is a pet when it is an"),
+  ])
+}
+
+test "a drop is refused for the first reason that applies" with scenarios {
+  expect_replies(:chair, [
+    ("drop cushions and wheels", `[He doesn't know the word "cushions".`),
+    ("drop alive and wheels", "[Name one feature to drop.]"),
+    ("drop arms", "[Type a definition that joins features"),
+    ("a seat unless alive or wheeled", "Is a dining table a chair?"),
+    ("drop cushions", `[He doesn't know the word "cushions".`),
+    ("drop alive and wheels", "[Name one feature to drop.]"),
+    ("drop arms", "[Your definition doesn't mention that.]"),
+    (`drop "can be sat on"`, "when it is not such that (it is alive or has wheels)."),
+    ("drop the wheels", "when it is not alive."),
+    ("drop arms", "[Your definition doesn't mention that.]"),
+    ("drop alive", "[That would leave nothing. Type a new definition.]"),
+  ])
+}

@@ -113,7 +113,7 @@ fn Session.hear(edit self, statement: Statement, line: Str) -> List<Passage> {
 
   edit exam = @exam else return @begin(statement, line)
   before = copy exam.position
-  move = exam.hear(statement) else return [:aside(asides.refusal(statement))]
+  move = exam.hear(statement) else return [:aside(asides.refusal(statement, exam))]
   @exchange(spoken(statement, line), examiner.reply(@topic, before, move, exam))
 }
 
@@ -139,7 +139,7 @@ fn spoken(statement: Statement, line: Str) -> Text {
   match statement {
     :answer(counts) => if counts { "Yes." } else { "No." }
     :reversal => "I reverse my ruling."
-    :definition(_) | :extension(_, _) | :ruling(_, _) => english.sentence(line)
+    :definition(_) | :extension(_, _) | :drop(_) | :ruling(_, _) => english.sentence(line)
   }
 }
 

@@ -446,3 +446,31 @@ test "a finished sitting agrees with the notebook too" (
 
   expect_final_position(session, notebook)
 }
+
+test "he answers a drop just as he would what's left" (topic: Topic, draws: List<u8>) {
+  known = topic.features()
+  named = known[..7].map(feature => feature.present)
+  first = "{named[0]} and ({named[1]} or not ({named[2]} and {named[0]}))"
+    + " unless {named[3]} or ({named[4]} unless {named[5]})"
+  var dropper = Session.new(topic), typist = Session.new(topic)
+  expect dropper.respond(first) == typist.respond(first)
+  for draw in draws {
+    if draw % 8 == 7 {
+      expect dropper.respond("no") == typist.respond("no")
+      continue
+    }
+
+    feature = known[draw % 8]
+    line = "Drop \"{feature.absent}\"."
+    before = dropper.exam?.position.definition else panic("he has a definition")
+    if before.mentions(feature) and before.without(feature) is some(left) {
+      expect dropper.respond(line) == typist.respond(left.wording())
+      expect dropper.dialogue[dropper.dialogue.size - 2] == :student(line)
+    } else {
+      expect_refusal(edit dropper, line)
+    }
+  }
+
+  expect dropper.transcript().filter(passage => passage is not :student(_))
+    == typist.transcript().filter(passage => passage is not :student(_))
+}
