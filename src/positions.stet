@@ -66,7 +66,7 @@ pub spec fn is_first_worst(position: Position, cabinet: [Example], raised: Examp
     }
 }
 
-fn Position.misjudges(self, example: Example) -> Bool {
+pub fn Position.misjudges(self, example: Example) -> Bool {
   @admits(example) != (@ruling(example) else example.counts)
 }
 
