@@ -26,6 +26,7 @@ A sitting goes like this, with some of his lines cut:
 | `bread and (meat or cheese) unless sweet` | give a definition, or replace it |
 | `and edible`, `or wrapped`, `unless hot` | add to it |
 | `drop hot` | take a feature out of it |
+| `hint` | get a repair for the case that he's pressing |
 | `yes`, `no` | rule on the case that he has asked about |
 | `a hot dog is not a sandwich` | rule on any of his examples by name |
 | `reverse` | turn the ruling under discussion into its opposite |
@@ -42,6 +43,17 @@ his whole cabinet without overruling him. It can be done in all three.
 typed what's left. Name it as you would in an added clause, denied or not: `drop hot`, `drop cold` and
 `drop "is not hot"` are the same. A group with nothing left in it goes, with any `not` before it.
 `A unless B` becomes `A` if B goes, and `not B` if A goes. Nothing else is simplified.
+
+`hint` suggests a line to type, and changes neither your position nor the dialogue:
+
+    Try: unless it has many layers and is not handheld
+    That would settle 2 of the 5 cases against you.
+
+The line is *safe*: it deals with the case that he's pressing, and breaks none that you have right,
+going by your rulings or else by his view. If any drop is safe, he picks the one that settles most.
+Otherwise he picks a clause of facts about that case, with `unless` if your definition admits it and
+`or` if not. The fewest facts win, and then the most settled. Following hints always finishes the
+exam, unless your definition gets too deep, and then he asks for a new one.
 
 ## How he reads
 English can't always settle what you meant, so he reads by fixed rules, and brackets settle any

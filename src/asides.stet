@@ -3,6 +3,7 @@ import printf
 import ./english { capitalized, facts, thesis, verdict }
 import ./exams { Exam, Statement }
 import ./features { Topic }
+import ./hints { Hint }
 import ./inputs { Confusion }
 
 pub fn features(topic: Topic) -> Text {
@@ -25,6 +26,7 @@ pub fn help(topic: Topic) -> Text {
     "A definition replaces your last one, as in:\n{sample_definition(topic)}",
     "and ..., or ..., unless ...: add to your definition.",
     "drop FEATURE: take a feature out of your definition.",
+    "hint: get a repair for the case at hand.",
     "yes, no: rule on the case that he has asked about.",
     "NAME is (or is not) a {topic.name}: rule on any case by name.",
     "reverse: turn the ruling under discussion into its opposite.",
@@ -38,7 +40,8 @@ pub fn help(topic: Topic) -> Text {
 pub fn prompt(exam: Exam) -> Text? {
   raised = try exam.objection()
   choices = if exam.question() is none {
-    "Type a new definition, add to it (and ..., or ..., unless ...), or type reverse."
+    "Type a new definition, add to it (and ..., or ..., unless ...), or type drop FEATURE, hint or"
+      + " reverse."
   } else {
     "Type yes, no, or a new definition."
   }
@@ -80,9 +83,22 @@ pub fn refusal(statement: Statement, exam: Exam) -> Text {
   }
 }
 
+pub const no_position = "You have no position yet."
+pub const no_small_repair = "No small repair will do. Type a new definition."
+
+pub fn suggestion(hint: Hint) -> Text {
+  settled = if hint.conflicts == 1 {
+    "the last case"
+  } else {
+    "{hint.settled} of the {hint.conflicts} cases"
+  }
+
+  "Try: {hint.repair.line()}\nThat would settle {settled} against you."
+}
+
 // Lists each ruling with its example's features, which is what an amendment has to work with.
 pub fn position(topic: Topic, begun: Exam?) -> Text {
-  exam = begun else return "You have no position yet."
+  exam = begun else return no_position
   var lines: List<Text> = ["{capitalized(thesis(topic, exam.position.definition))}."]
   for ruling in exam.position.rulings_on(exam.cabinet) {
     ruled = capitalized(verdict(topic, ruling.example, ruling.counts))

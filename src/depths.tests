@@ -102,3 +102,22 @@ test "added clauses can't take a definition deeper than he can read" {
   // A clause that goes no deeper is still welcome.
   expect read_back(edit session, "or cheese").ends_with(" or is sweet or has cheese.")
 }
+
+fn hint_after(line: Str) -> Text {
+  var session = Session.new(:sandwich)
+  _ = read_back(edit session, line)
+  [:aside(hint)] = session.respond("hint") else panic("he said nothing")
+  hint
+}
+
+test "he gives a hint that reaches the deepest level, and none that would pass it" {
+  deep = "not ".repeat(98) + "(bread and bread)"
+  expect hint_after(deep).starts_with("Try: and it is edible\n")
+  expect hint_after("not ".repeat(100) + "bread")
+    == "No small repair will do. Type a new definition."
+
+  // These are as deep as can be, but their hints go no deeper.
+  expect hint_after("{deep} and edible").starts_with("Try: and it has a filling\n")
+  expect hint_after("{deep} and edible and filling and two slices and no layers and hot")
+    .starts_with(`Try: drop "is hot"`)
+}

@@ -8,22 +8,34 @@ pub type Repair = drop(Feature) | clause(Addition, facts: Definition)
 
 pub data Hint {
   repair: Repair,
-  settled: Size,  // how many conflicts it would end
+  settled: Size,    // how many conflicts it would end
+  conflicts: Size,  // how many there are now
 }
 
 // Picks a repair for the raised case from the `known` features, whose order settles a tie. Returns
 // none if it would make the definition too deep.
 pub fn pick(position: Position, cabinet: [Example], known: [Feature], raised: Example) -> Hint? {
-  drops = known.filter_map(feature => safe_drop(position, cabinet, raised, feature))
+  conflicts = cabinet.count(example => position.misjudges(example))
+  drops = known.filter_map(feature => {
+    settled = try settled_by_drop(position, cabinet, raised, feature)
+    Hint { repair: :drop(feature), settled, conflicts }
+  })
+
   if drops.max_by(hint => hint.settled) is some(best) { return best }
 
   (about, settled) = best_facts(position, cabinet, known, raised)
   (addition, facts) = clause(raised, about, position.admits(raised))
   if position.definition.extended(addition, facts).is_too_deep() { return none }
-  Hint { repair: :clause(addition, facts), settled }
+  Hint { repair: :clause(addition, facts), settled, conflicts }
 }
 
-fn safe_drop(position: Position, cabinet: [Example], raised: Example, feature: Feature) -> Hint? {
+// How many conflicts it would settle to drop the feature, or none if that isn't safe.
+fn settled_by_drop(
+  position: Position,
+  cabinet: [Example],
+  raised: Example,
+  feature: Feature,
+) -> Size? {
   if not position.definition.mentions(feature) { return none }
 
   after = Position { ..position, definition: try position.definition.without(feature) }
@@ -32,8 +44,7 @@ fn safe_drop(position: Position, cabinet: [Example], raised: Example, feature: F
     return none
   }
 
-  settled = cabinet.count(example => position.misjudges(example) and not after.misjudges(example))
-  Hint { repair: :drop(feature), settled }
+  cabinet.count(example => position.misjudges(example) and not after.misjudges(example))
 }
 
 // The features that the best safe clause is about, and how many conflicts it settles.

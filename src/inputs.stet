@@ -11,6 +11,7 @@ import ./words
 pub table Command | spellings: Str {
   help            | "help/?"
   features        | "features"
+  hint            | "hint"
   position        | "position"
   quit            | "quit/exit/i give up"
 }

@@ -6,6 +6,7 @@ import ./english
 import ./examiner
 import ./exams { Exam, Statement, amounts_to }
 import ./features { Topic }
+import ./hints
 import ./inputs { Command }
 import ./page { Passage }
 import ./positions { conflicts }
@@ -100,12 +101,21 @@ fn Session.obey(edit self, command: Command) -> List<Passage> {
   match command {
     :help => [:aside(asides.help(@topic))]
     :features => [:aside(asides.features(@topic))]
+    :hint => @hint()
     :position => [:aside(asides.position(@topic, @exam))]
     :quit => {
       @has_quit = true
       []
     }
   }
+}
+
+fn Session.hint(self) -> List<Passage> {
+  exam = @exam else return [:aside(asides.no_position)]
+  raised = exam.objection() else return []  // The exam is over.
+  hint = hints.pick(exam.position, exam.cabinet, @topic.features(), raised)
+    else return [:aside(asides.no_small_repair)]
+  [:aside(asides.suggestion(hint))]
 }
 
 fn Session.hear(edit self, statement: Statement, line: Str) -> List<Passage> {

@@ -158,7 +158,7 @@ fn reply_to(edit session: Session, line: Str) -> Text {
   [:examiner(speech), ..] = passages else panic("he didn't reply")
   prompt = if passages is [_, :aside(text)] { text } else { "" }
   expect prompt.contains("Type yes, no") == speech.ends_with("?")
-  expect prompt.contains("type reverse") == speech.ends_with("amended.")
+  expect prompt.ends_with("or type drop FEATURE, hint or reverse.") == speech.ends_with("amended.")
   speech
 }
 
