@@ -53,7 +53,8 @@ The line is *safe*: it deals with the case that he's pressing, and breaks none t
 going by your rulings or else by his view. If any drop is safe, he picks the one that settles most.
 Otherwise he picks a clause of facts about that case, with `unless` if your definition admits it and
 `or` if not. The fewest facts win, and then the most settled. Following hints always finishes the
-exam, unless your definition gets too deep, and then he asks for a new one.
+exam, unless your definition gets too deep, and then he asks for a new one. The final position says how
+many hints you took, but your result is the same.
 
 ## How he reads
 English can't always settle what you meant, so he reads by fixed rules, and brackets settle any

@@ -6,7 +6,7 @@ import ./features { Topic }
 import ./page { Passage }
 import ./positions { Ruling }
 
-pub fn final_position(topic: Topic, exam: Exam) -> List<Passage> {
+pub fn final_position(topic: Topic, exam: Exam, hints: Size) -> List<Passage> {
   claim every passage in result { passage is :heading(_) | :narration(_) }
 
   var paragraphs: List<Text> = [journey(topic, exam)]
@@ -26,6 +26,10 @@ pub fn final_position(topic: Topic, exam: Exam) -> List<Passage> {
     paragraphs.push(
       "The student has ruled both ways on {listed(wavered.map(example => example.name))}."
     )
+  }
+
+  if hints > 0 {
+    paragraphs.push("The student took {hints.with_noun("hint", "hints")}.")
   }
 
   paragraphs.push(outcome(exam, disputed.size))

@@ -1,7 +1,7 @@
 import ./helpers { defined, named }
 
 fn printed(exam: Exam) -> Text {
-  final_position(:sandwich, exam).map(passage => passage.layout()).join("")
+  final_position(:sandwich, exam, hints: 0).map(passage => passage.layout()).join("")
 }
 
 fn begin(line: Str) -> Exam {

@@ -106,7 +106,11 @@ test "added clauses can't take a definition deeper than he can read" {
 fn hint_after(line: Str) -> Text {
   var session = Session.new(:sandwich)
   _ = read_back(edit session, line)
+  before = session.transcript()
   [:aside(hint)] = session.respond("hint") else panic("he said nothing")
+
+  // Only a line to try counts in the final position.
+  expect (session.transcript() != before) == hint.starts_with("Try: ")
   hint
 }
 

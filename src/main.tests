@@ -117,10 +117,12 @@ test "an unknown topic is refused" with scenarios {
   with_program(() => { expect run_command("justice").exit_code == 2 })
 }
 
-// Types the lines, and looks for what he says to each of them, in order.
-fn expect_replies(topic: Topic, turns: [(Str, Str)]) {
+// Types the lines, and looks for what he says to each of them, in order. The printed dialogue has
+// to include `ending`.
+fn expect_replies(topic: Topic, turns: [(Str, Str)], ending: Str = "Result: ") {
   with_program(() => {
     output = sit(topic.name, turns.map(((line, _)) => "{line}\n").join(""))
+    expect output.contains(ending)
     var rest = output.cut_text("A DIALOGUE").0
     for (line, reply) in turns {
       rest = rest.cut_text(reply).1 else panic("after \"{line}\", expected: {reply}")
@@ -237,12 +239,21 @@ test "features can be dropped one at a time" with scenarios {
     (`drop "is not sweet"`, "when it has bread and has cheese, unless it is wrapped."),
     ("drop wrapped", "when it has bread and has cheese. That does not dispose of a ham sandwich."),
   ])
-  expect_replies(:pet, [
-    ("an animal that is loved", "Is a baby a pet?"),
-    ("no", "It will have to be amended."),
-    ("an animal that is loved and not human", "Is a hamster that nobody likes a pet?"),
-    ("drop human", "You have tried that already, but as you wish: a thing is a pet when it is an"),
-  ])
+  expect_replies(
+    :pet,
+    [
+      ("an animal that is loved", "Is a baby a pet?"),
+      ("no", "It will have to be amended."),
+      ("an animal that is loved and not human", "Is a hamster that nobody likes a pet?"),
+      (
+        "drop human",
+        "You have tried that already, but as you wish: a thing is a pet when it is an",
+      ),
+      ("hint", "[Try: and it is kept for company That would settle 5 of the 9 cases against you.]"),
+      ("and it is kept for company", "Is a husband a pet?"),
+    ],
+    ending: "* A baby is not a pet. The student took 1 hint. Result: adjourned.",
+  )
 }
 
 test "a drop is refused for the first reason that applies" with scenarios {
@@ -259,4 +270,59 @@ test "a drop is refused for the first reason that applies" with scenarios {
     ("drop arms", "[Your definition doesn't mention that.]"),
     ("drop alive", "[That would leave nothing. Type a new definition.]"),
   ])
+}
+
+test "an exam can be won by hints alone" with scenarios {
+  expect_replies(
+    :chair,
+    [
+      ("four legs and a back", "Is a horse a chair?"),
+      ("hint", "[Try: and it is furniture That would settle 3 of the 11 cases against you.]"),
+      ("and it is furniture", "Is an office chair a chair?"),
+      ("hint", `[Try: drop "has four legs" That would settle 5 of the 8 cases against you.]`),
+      (`drop "has four legs"`, "Is a park bench a chair?"),
+      ("hint", "[Try: and it is for one person That would settle 2 of the 3 cases against you.]"),
+      ("and it is for one person", "Is a wheelchair a chair?"),
+      (
+        "hint",
+        "[Try: or it is for one person and has arms That would settle the last case against you.]",
+      ),
+      ("or it is for one person and has arms", "I have nothing left."),
+    ],
+    ending: "has arms). The student took 4 hints. Result: passed with distinction.",
+  )
+}
+
+test "a hint needs a definition, and asking twice counts once" with scenarios {
+  hint = "[Try: and it is edible That would settle 1 of the 6 cases against you.]"
+  expect_replies(
+    :sandwich,
+    [
+      ("hint", "[You have no position yet.]"),
+      ("drop bread", "[Type a definition that joins features"),
+      ("help", "hint: get a repair for the case at hand."),
+      ("a filling between two slices of bread", "Is a wallet"),
+      ("hint", hint),
+      ("drop", "[Name one feature to drop.]"),
+      ("hint", hint),
+    ],
+    ending: "has bread. The student took 1 hint. Result: adjourned.",
+  )
+}
+
+test "hints go by my rulings" with scenarios {
+  expect_replies(
+    :sandwich,
+    [
+      ("edible and bread and a filling and two slices", "Is a bread-and-butter pudding"),
+      ("a hot dog is a sandwich", "unless ...), or type drop FEATURE, hint or reverse.]"),
+      ("hint", "[Try: or it has a bun and is folded That would settle 3 of the 6 cases"),
+      ("or it has a bun and is folded", "Is a bread-and-butter pudding"),
+      ("hint", "[Try: unless it has many layers and is not handheld That would settle 2 of the 3"),
+      ("yes", "Is a quesadilla"),
+      ("hint", "[Try: unless it has flatbread That would settle 1 of the 2 cases"),
+      ("unless it has flatbread", "Is a Swedish sandwich cake"),
+    ],
+    ending: "* A hot dog is a sandwich. The student took 3 hints. Result: adjourned.",
+  )
 }

@@ -15,6 +15,7 @@ pub type Session {
   topic: Topic,
   exam: Exam? = none,  // It starts with the first definition.
   dialogue: List<Passage>,
+  hinted_after: Set<Int> = Set(),  // how many moves had been made at each hint
   has_quit: Bool = false,
 }
   claim if @exam is some(exam) { exam.cabinet == cabinets.of(@topic) }
@@ -110,11 +111,12 @@ fn Session.obey(edit self, command: Command) -> List<Passage> {
   }
 }
 
-fn Session.hint(self) -> List<Passage> {
+fn Session.hint(edit self) -> List<Passage> {
   exam = @exam else return [:aside(asides.no_position)]
   raised = exam.objection() else return []  // The exam is over.
   hint = hints.pick(exam.position, exam.cabinet, @topic.features(), raised)
     else return [:aside(asides.no_small_repair)]
+  @hinted_after.add(exam.moves.size)
   [:aside(asides.suggestion(hint))]
 }
 
@@ -168,5 +170,5 @@ pub fn Session.transcript(self) -> List<Passage> {
 
   exam = @exam else return [:examiner(examiner.on_silence)]
   title = Passage.heading("ON THE {@topic.name.upper_ascii()}: A DIALOGUE")
-  [title] + @dialogue + closing.final_position(@topic, exam)
+  [title] + @dialogue + closing.final_position(@topic, exam, @hinted_after.size)
 }

@@ -10,7 +10,14 @@ table Link | word: Str {
   barring  | "unless"
 }
 
-type Step = define(u8, u8, u8) | add(Link, u8) | answer(Bool) | rule(u8, Bool) | reverse | mumble
+type Step =
+  | define(u8, u8, u8)
+  | add(Link, u8)
+  | answer(Bool)
+  | rule(u8, Bool)
+  | reverse
+  | mumble
+  | hint
 
 // The definition is "`wanted[0]` or `wanted[1]`, unless `barred`", and then each of the clauses.
 type Notebook {
@@ -21,6 +28,8 @@ type Notebook {
   just_ruled_on: Text? = none,
   wavered_on: Set<Text> = Set(),
   attempts: Int = 0,
+  hints: Int = 0,
+  has_fresh_hint: Bool = false,  // whether one was given since the last definition or ruling
 }
 
 fn Notebook.admits(self, example: Example) -> Bool {
@@ -205,6 +214,7 @@ fn checked_ruling(
   if earlier == not counts { notebook.wavered_on.add(name) }
   notebook.rulings[name] = counts
   notebook.just_ruled_on = name
+  notebook.has_fresh_hint = false
   checked_challenge(session, notebook, speech)
 }
 
@@ -215,6 +225,7 @@ fn checked_amendment(edit session: Session, edit notebook: Notebook, line: Str) 
 
   notebook.attempts += 1
   notebook.just_ruled_on = none
+  notebook.has_fresh_hint = false
   checked_challenge(session, notebook, speech)
 }
 
@@ -252,6 +263,10 @@ fn expect_final_position(session: Session, notebook: Notebook) {
   wavered = between(printed, "ruled both ways on ", ".\n") else ""
   names = cabinet.map(example => example.name).filter(name => notebook.wavered_on.has(name))
   expect items(wavered) == items(names.join(", "))
+
+  expect printed.contains("hint") == (notebook.hints > 0)
+  took = if notebook.hints == 1 { "1 hint" } else { "{notebook.hints} hints" }
+  expect printed.contains("\n\nThe student took {took}.\n\nResult: ") == (notebook.hints > 0)
 
   bullets = cabinet.count(example => notebook.rulings.get(example.name) == not example.counts)
   expect printed.contains(
@@ -328,6 +343,10 @@ fn expect_agreement(topic: Topic, steps: [Step]) {
         expect_refusal(edit session, "reverse")
       }
       :mumble => expect_refusal(edit session, "yes and no")
+      :hint => if session.respond("hint") is [:aside(hint)] and hint.starts_with("Try: ") {
+        if not notebook.has_fresh_hint { notebook.hints += 1 }
+        notebook.has_fresh_hint = true
+      }
     }
   }
 
@@ -349,6 +368,11 @@ test "he and the notebook agree on which clause is one too deep" {
   links = each([Link.instead, :also], [Link.also, :instead])
   first = each(Step.mumble, Step.add(:barring, 2), Step.define(0, 2, 1))
   expect_agreement(:chair, [first] + List.filled_by(101, at => Step.add(links[at % 2], 0)))
+}
+
+test "a hint counts again only after a definition or a ruling" {
+  between = each(Step.mumble, Step.reverse, Step.add(:also, 0), Step.answer(false))
+  expect_agreement(:chair, [Step.hint, :hint, between, :hint, :reverse, :hint, :hint])
 }
 
 type Turn = define(u8) | answer(Bool)
