@@ -29,7 +29,7 @@ pub fn final_position(topic: Topic, exam: Exam, hints: Size) -> List<Passage> {
   }
 
   if hints > 0 {
-    paragraphs.push("The student took {hints.with_noun("hint", "hints")}.")
+    paragraphs.push("The student took {hints} {if hints == 1 { "hint" } else { "hints" }}.")
   }
 
   paragraphs.push(outcome(exam, disputed.size))

@@ -51,3 +51,21 @@ expect_text 'After 1051 attempts'
 "$PROGRAM" < in > out
 expect_text 'or has cheese)) and has a bun.'
 expect_text 'and has bread and (has meat or has cheese) and is sweet.'
+
+# Hints and drops for a very long definition, and a drop that names far too much.
+{
+  yes 'bread and (meat or cheese or not (hot and sweet)) and' | head -n 25000 | tr '\n' ' '
+  printf '%s\n' 'edible unless wrapped' hint 'drop hot' hint 'drop bread' hint
+  printf 'drop '
+  yes 'meat or' | head -n 100000 | tr '\n' ' '
+  echo cheese
+} > in
+"$PROGRAM" < in > out
+expect_text 'Name one feature to drop.'
+expect_text 'After 3 attempts'
+expect_text 'The student took 3 hints.'
+
+# A hint after each of very many definitions.
+yes "$(printf 'edible and bread and a filling and two slices\nhint')" | head -n 4000 > in
+"$PROGRAM" < in > out
+expect_text 'The student took 2000 hints.'
