@@ -107,6 +107,8 @@ memory isn't ruled out, nor is a crash in a library.
   applies to the whole of it.
 - The features that he picks as reasons are just those that count toward the definition's verdict,
   each once. They're enough: anything that shares them gets the same verdict.
+- A drop takes out every mention of its feature, and keeps every other feature. What's left gives the
+  verdicts that your definition would if those mentions, and the groups they empty, were passed over.
 
 **His search**
 - The case that he picks conflicts with your definition: it goes against your ruling on that case
@@ -123,7 +125,8 @@ memory isn't ruled out, nor is a crash in a library.
 - `reverse` turns the ruling that he's holding against you, or else the one that you've just given,
   and is refused only if there's neither.
 - A definition is always recorded once he has read it. After the first one, so is a ruling by name,
-  and so is a clause unless it nests too deeply.
+  and so is a clause unless it nests too deeply, and a drop unless its feature isn't mentioned or
+  nothing would be left.
 - The rulings that are selected for the final position are all of those on record and no others, in
   the cabinet's order.
 
@@ -139,6 +142,8 @@ memory isn't ruled out, nor is a crash in a library.
 - Reading your lines. Generated lines are compared with what they were built to mean.
 - That typing his reading back gives the same definition. That's tried on generated definitions in
   every topic, on every pair of features, and at the deepest nesting that he accepts.
+- That a drop simplifies nothing else and nests no deeper, and that he answers it just as he would
+  what's left.
 - Counting how deeply a definition nests, which the proofs take as given.
 - Putting his choices and the record into sentences, and printing them. Generated sittings are
   compared with a notebook that's kept separately, for the case that he asks about, his reasons and

@@ -57,6 +57,10 @@ pub fn conjunction(parts: [Definition]) -> Definition {
     falls_under(thing, result) == every part in parts { falls_under(thing, part) }
   }
 
+  claim every feature: Feature {
+    occurs_in(feature, result) == any part in parts { occurs_in(feature, part) }
+  }
+
   if parts is [only] { return only }
   :all_of(parts.flat_map(part => if part is :all_of(inner) { inner } else { [part] }))
 }
@@ -64,6 +68,10 @@ pub fn conjunction(parts: [Definition]) -> Definition {
 pub fn disjunction(parts: [Definition]) -> Definition {
   claim every thing: List<Feature> {
     falls_under(thing, result) == any part in parts { falls_under(thing, part) }
+  }
+
+  claim every feature: Feature {
+    occurs_in(feature, result) == any part in parts { occurs_in(feature, part) }
   }
 
   if parts is [only] { return only }
@@ -102,7 +110,19 @@ pub fn Definition.extended(self, addition: Addition, clause: Definition) -> Defi
   }
 }
 
+// Whether the feature is anywhere in the definition, for the claims.
+pub spec fn occurs_in(feature: Feature, definition: Definition) -> Bool {
+  match definition {
+    :has(mentioned) => mentioned == feature
+    :negated(inner) => occurs_in(feature, inner)
+    :all_of(parts) | :any_of(parts) => any part in parts { occurs_in(feature, part) }
+    :unless(rule, exception) => occurs_in(feature, rule) or occurs_in(feature, exception)
+  }
+}
+
 pub fn Definition.mentions(self, feature: Feature) -> Bool {
+  claim result == occurs_in(feature, self)
+
   match self {
     :has(mentioned) => mentioned == feature
     :negated(inner) => inner.mentions(feature)
@@ -111,14 +131,50 @@ pub fn Definition.mentions(self, feature: Feature) -> Bool {
   }
 }
 
+// The verdict on the thing if every mention of the feature is passed over. It's none for a part
+// that has nothing else to say.
+spec fn verdict_without(feature: Feature, thing: [Feature], definition: Definition) -> Bool? {
+  match definition {
+    :has(mentioned) => if mentioned == feature { none } else { thing.has(mentioned) }
+    :negated(inner) => not try verdict_without(feature, thing, inner)
+    :all_of(parts) | :any_of(parts) => {
+      has_yes = any part in parts { verdict_without(feature, thing, part) == true }
+      has_no = any part in parts { verdict_without(feature, thing, part) == false }
+      if has_yes and has_no {
+        definition is :any_of(_)
+      } else if has_yes or has_no {
+        has_yes
+      } else {
+        none
+      }
+    }
+    :unless(rule, exception) => {
+      by_rule = verdict_without(feature, thing, rule)
+      is_excepted = verdict_without(feature, thing, exception) else return by_rule
+      by_rule != false and not is_excepted
+    }
+  }
+}
+
 // What's left once every mention of the feature is taken out, or none if nothing is. It's grouped
 // as it would be if it were typed, so it nests no deeper than before.
 pub fn Definition.without(self, feature: Feature) -> Definition? {
+  claim every thing: List<Feature> {
+    verdict_without(feature, thing, self)
+      == if result is some(left) { falls_under(thing, left) } else { none }
+  }
+
+  // That feature goes, and every other one stays.
+  claim every other: Feature {
+    (result is some(left) and occurs_in(other, left))
+      == (other != feature and occurs_in(other, self))
+  }
+
   match self {
     :has(mentioned) => if mentioned == feature { none } else { self }
     :negated(inner) => :negated(try inner.without(feature))
     :all_of(parts) | :any_of(parts) => {
-      left = parts.filter_map(part => part.without(feature))
+      left = each_without(parts, feature)
       if left.is_empty() { return none }
       if self is :all_of(_) { conjunction(left) } else { disjunction(left) }
     }
@@ -128,6 +184,41 @@ pub fn Definition.without(self, feature: Feature) -> Definition? {
       (none, some(exception_left)) => :negated(exception_left)
       (none, none) => none
     }
+  }
+}
+
+// What's left of each part, apart from those that go altogether.
+fn each_without(parts: [Definition], feature: Feature) -> List<Definition> {
+  claim every thing: List<Feature> { has_same_verdicts(result, parts, feature, thing) }
+  claim has_other_features(result, parts, feature)
+
+  var left = List<Definition>()
+  for at, part in parts {
+    invariant every thing: List<Feature> { has_same_verdicts(left, parts[..at], feature, thing) }
+    invariant has_other_features(left, parts[..at], feature)
+
+    if part.without(feature) is some(rest) { left.push(rest) }
+  }
+
+  left
+}
+
+spec fn has_same_verdicts(
+  left: [Definition],
+  parts: [Definition],
+  feature: Feature,
+  thing: [Feature],
+) -> Bool {
+  every verdict: Bool {
+    (any rest in left { falls_under(thing, rest) == verdict })
+      == any part in parts { verdict_without(feature, thing, part) == verdict }
+  }
+}
+
+spec fn has_other_features(left: [Definition], parts: [Definition], feature: Feature) -> Bool {
+  every other: Feature {
+    (any rest in left { occurs_in(other, rest) })
+      == (other != feature and any part in parts { occurs_in(other, part) })
   }
 }
 
