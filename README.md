@@ -119,6 +119,13 @@ memory isn't ruled out, nor is a crash in a library.
 - He finds a precedent exactly when you've ruled the other way on an example that differs in at most
   two features. It's the closest such example, and a tie goes to the first in the cabinet.
 
+**Hints**
+- The repair that he picks for a case ends that case's conflict, and starts no new one in the cabinet.
+  It settles just as many as he counts, and his count of all the conflicts is right too.
+- So each repair leaves fewer conflicts than there were, and following them can't go on forever.
+- If any drop is safe, he picks a drop, and no safe one settles more.
+- The record takes the repair as he meant it, unless it's a clause that would nest too deeply.
+
 **The record**
 - The rulings on record are just your latest ones on each example. An amendment adds or removes none.
 - A bare yes or no rules on the case that he's pressing, and is refused if you've just ruled on that.
@@ -144,6 +151,11 @@ memory isn't ruled out, nor is a crash in a library.
   every topic, on every pair of features, and at the deepest nesting that he accepts.
 - That a drop simplifies nothing else and nests no deeper, and that he answers it just as he would
   what's left.
+- The rest of a hint: that it's for the case he's pressing, which clause wins, how ties go, and that
+  its words are read as he meant them. A slow search tries each line on the whole cabinet, and then
+  follows the hints to the end of the exam. That he always finds a clause rests on the examples all
+  differing, and he'd panic if he didn't.
+- That he withholds a hint that's too deep, and how many hints the final position says that you took.
 - Counting how deeply a definition nests, which the proofs take as given.
 - Putting his choices and the record into sentences, and printing them. Generated sittings are
   compared with a notebook that's kept separately, for the case that he asks about, his reasons and

@@ -5,9 +5,9 @@ import ./helpers { defined }
 import ./inputs
 
 // The hint for the first of these examples.
-fn hinted(line: Str, cabinet: [Example]) -> (Text, Int)? {
+fn hinted(line: Str, cabinet: [Example]) -> (Text, Int) {
   position = Position { definition: defined(line) }
-  hint = try pick(position, cabinet, Topic.sandwich.features(), cabinet[0])
+  hint = pick(position, cabinet, Topic.sandwich.features(), cabinet[0])
   (hint.repair.line(), hint.settled)
 }
 

@@ -67,6 +67,8 @@ pub spec fn is_first_worst(position: Position, cabinet: [Example], raised: Examp
 }
 
 pub fn Position.misjudges(self, example: Example) -> Bool {
+  claim result == conflicts(self, example)
+
   @admits(example) != (@ruling(example) else example.counts)
 }
 

@@ -115,7 +115,8 @@ fn Session.hint(edit self) -> List<Passage> {
   exam = @exam else return [:aside(asides.no_position)]
   raised = exam.objection() else return []  // The exam is over.
   hint = hints.pick(exam.position, exam.cabinet, @topic.features(), raised)
-    else return [:aside(asides.no_small_repair)]
+  if hint.repair.is_too_deep(exam.position.definition) { return [:aside(asides.no_small_repair)] }
+
   @hinted_after.add(exam.moves.size)
   [:aside(asides.suggestion(hint))]
 }
