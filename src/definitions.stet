@@ -193,16 +193,14 @@ fn each_without(parts: [Definition], feature: Feature) -> List<Definition> {
   claim has_other_features(result, parts, feature)
 
   var left = List<Definition>()
-  for at, part in parts {
-    invariant every thing: List<Feature> { has_same_verdicts(left, parts[..at], feature, thing) }
-    invariant has_other_features(left, parts[..at], feature)
-
+  for part in parts {
     if part.without(feature) is some(rest) { left.push(rest) }
   }
 
   left
 }
 
+// Some part of `left` gives a verdict just when one of `parts` gives it without the feature.
 spec fn has_same_verdicts(
   left: [Definition],
   parts: [Definition],
@@ -215,6 +213,7 @@ spec fn has_same_verdicts(
   }
 }
 
+// `left` mentions just what `parts` does, apart from the feature.
 spec fn has_other_features(left: [Definition], parts: [Definition], feature: Feature) -> Bool {
   every other: Feature {
     (any rest in left { occurs_in(other, rest) })

@@ -1,7 +1,7 @@
 // The search for a line that deals with the case that he's pressing, and breaks no other.
-import ./definitions { Addition, Definition, conjunction, falls_under, is_extension }
+import ./definitions { Addition, Definition, conjunction, falls_under }
 import ./examples { Example }
-import ./exams { Exam, Move, Statement, amounts_to }
+import ./exams { Exam, Move, amounts_to }
 import ./features { Feature }
 import ./positions { Position, conflicts }
 
