@@ -1,8 +1,11 @@
 # Notes
 
 ## Open questions about the spec
-- **Is `drop not cold` one feature or its denial?** It denies "hot" twice. He takes it as `drop hot`,
-  however many denials there are, since a definition that says "not cold" invites it. He could refuse it.
+- **What should `undo` do if I've ruled since my latest amendment?** Going back to just before the
+  amendment would forget that ruling, against rule 3. So he says "There is nothing to undo." He could
+  take back the amendment alone, but then my "No." would be printed under a question that it didn't
+  answer, unless the later speeches were rewritten. He treats every ruling alike, though he could let
+  an undo strike one that only repeats an earlier ruling.
 
 ## Rules that must always hold
 1. Every case that he raises really conflicts with my definition: it goes against my own ruling on
@@ -16,6 +19,8 @@
 7. Typing a hint deals with the case at hand, settles just as many as it says, and never breaks a case
    that I had right.
 8. Whatever I've ruled, following hints finishes the exam, unless my definition gets too deep.
+9. After an undo, my definition is exactly the one that I had before that amendment.
+10. An undo that's refused changes nothing.
 
 ## Other rules
 - Equally embarrassing cases come in the cabinet's order, so the same lines always give the same exam.
@@ -80,6 +85,7 @@
 - A drop is refused for the first of these that applies: it has an unknown word, it isn't one feature
   or its denial, there's no definition yet, the definition doesn't mention the feature, or nothing
   would be left. Whatever else he'd refuse in a clause, such as "can be hot", isn't one feature.
+- `drop not cold` is the same as `drop hot`, however many denials there are.
 - A hint names a feature to drop in the words that `features` uses. A clause's facts come in the order
   of `features`, and are worded as in his readings.
 - A tie between hints goes to the line whose first differing feature comes earlier in `features`.
@@ -87,8 +93,12 @@
   is edible".
 - If he'd refuse the line that he picked as too deep, he asks for a new definition, and doesn't try
   another line. That doesn't count as a hint, and nor does asking before the first definition.
-- Asking for a hint again before the next definition or ruling counts only once. A clause or a drop is
-  a definition, a reversal or a repeated ruling is a ruling, and a line that he refuses is neither.
+- Asking for a hint again before the next definition, ruling or undo counts only once. A clause or a
+  drop is a definition, a reversal or a repeated ruling is a ruling, and a line that he refuses is none
+  of them, even if it's `undo`.
+- An undo never goes back past a ruling, even a reversal or a repeated one. Commands and lines that he
+  refuses don't get in its way.
+- Retyping the definition that I already hold is an amendment, and takes an undo of its own.
 - He cites a ruling as a precedent if its example differs from the case at hand in at most two features.
 - The exam ends as soon as he has nothing left. The end of the input counts as `quit`. So does
   input that can't be read, which also gives an error and exit code 1. Nothing is saved.
