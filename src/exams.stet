@@ -161,3 +161,15 @@ pub fn Exam.hear(edit self, statement: Statement) -> Move? {
   @moves.push(move)
   move
 }
+
+// Takes back the last move if it's an amendment, and says whether it did. An amendment that has
+// been followed by a ruling stays, since to go back past the ruling would be to forget it.
+pub fn Exam.undo(edit self) -> Bool {
+  if @moves.last() is not some(:define(_)) { return false }
+  some(:define(previous)) =
+    @moves[..@moves.size - 1].last_where(move => move is :define(_)) else return false
+
+  @position.definition = previous
+  _ = @moves.pop()
+  true
+}

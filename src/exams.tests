@@ -82,3 +82,44 @@ test "whatever has been ruled, some definition ends the exam" (
   expect exam.hear(typed) is some(:define(_))
   expect exam.objection() is none
 }
+
+fn expect_nothing_to_undo(edit exam: Exam) {
+  before = copy exam
+  expect not exam.undo()
+  expect exam == before
+}
+
+test "amendments are undone one at a time, as far as the first definition" {
+  var exam = begin("bread and hot"), earlier = List<Exam>()
+  for amendment in [
+    Statement.extension(:exception, defined("sweet")),
+    :drop(:hot),
+    :definition(defined("meat")),
+    :definition(defined("meat")),
+  ] {
+    earlier.push(exam)
+    expect exam.hear(amendment) is some(:define(_))
+  }
+
+  for before in reverse earlier {
+    expect exam.undo()
+    expect exam == before
+  }
+
+  expect_nothing_to_undo(edit exam)
+}
+
+test "an undo goes back as far as a ruling, and never past it" {
+  var exam = begin("edible")
+  _ = exam.hear(:answer(false))
+  _ = exam.hear(:definition(defined("hot")))
+  ruling =
+    each(Statement.ruling(named("a taco"), true), Statement.answer(false), Statement.reversal)
+  expect exam.hear(ruling) is some(:rule(_, _))
+
+  before = copy exam
+  _ = exam.hear(:definition(defined("bread")))
+  expect exam.undo()
+  expect exam == before
+  expect_nothing_to_undo(edit exam)
+}
