@@ -6,7 +6,7 @@ import ./features { Topic }
 import ./page { Passage }
 import ./positions { Ruling }
 
-pub fn final_position(topic: Topic, exam: Exam, hints: Size) -> List<Passage> {
+pub fn final_position(topic: Topic, exam: Exam, hints: Int) -> List<Passage> {
   claim every passage in result { passage is :heading(_) | :narration(_) }
 
   var paragraphs: List<Text> = [journey(topic, exam)]

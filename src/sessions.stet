@@ -15,7 +15,8 @@ pub type Session {
   topic: Topic,
   exam: Exam? = none,  // It starts with the first definition.
   dialogue: List<Passage>,
-  hinted_after: Set<Int> = Set(),  // how many moves had been made at each hint
+  hints_taken: Int = 0,
+  has_fresh_hint: Bool = false,  // whether one has been given since the record last changed
   has_quit: Bool = false,
 }
   claim if @exam is some(exam) { exam.cabinet == cabinets.of(@topic) }
@@ -117,7 +118,8 @@ fn Session.hint(edit self) -> List<Passage> {
   hint = hints.pick(exam.position, exam.cabinet, @topic.features(), raised)
   if hint.repair.is_too_deep(exam.position.definition) { return [:aside(asides.no_small_repair)] }
 
-  @hinted_after.add(exam.moves.size)
+  if not @has_fresh_hint { @hints_taken += 1 }
+  @has_fresh_hint = true
   [:aside(asides.suggestion(hint))]
 }
 
@@ -141,6 +143,7 @@ fn Session.begin(edit self, statement: Statement, line: Str) -> List<Passage> {
 fn Session.exchange(edit self, speech: Text, reply: Text) -> List<Passage> {
   @dialogue.push(:student(speech))
   @dialogue.push(:examiner(reply))
+  @has_fresh_hint = false
 
   var passages: List<Passage> = [:examiner(reply)]
   if @exam is some(exam) and asides.prompt(exam) is some(prompt) { passages.push(:aside(prompt)) }
@@ -171,5 +174,5 @@ pub fn Session.transcript(self) -> List<Passage> {
 
   exam = @exam else return [:examiner(examiner.on_silence)]
   title = Passage.heading("ON THE {@topic.name.upper_ascii()}: A DIALOGUE")
-  [title] + @dialogue + closing.final_position(@topic, exam, @hinted_after.size)
+  [title] + @dialogue + closing.final_position(@topic, exam, @hints_taken)
 }
