@@ -1,6 +1,7 @@
 // Help for the player, outside the dialogue.
 import printf
 import ./english { capitalized, facts, thesis, verdict }
+import ./examples { Example }
 import ./exams { Exam, Statement }
 import ./features { Topic }
 import ./hints { Hint }
@@ -27,6 +28,7 @@ pub fn help(topic: Topic) -> Text {
     "and ..., or ..., unless ...: add to your definition.",
     "drop FEATURE: take a feature out of your definition.",
     "hint: get a repair for the case at hand.",
+    "undo: take back your last amendment.",
     "yes, no: rule on the case that he has asked about.",
     "NAME is (or is not) a {topic.name}: rule on any case by name.",
     "reverse: turn the ruling under discussion into its opposite.",
@@ -85,6 +87,11 @@ pub fn refusal(statement: Statement, exam: Exam) -> Text {
 
 pub const no_position = "You have no position yet."
 pub const no_small_repair = "No small repair will do. Type a new definition."
+pub const nothing_to_undo = "There is nothing to undo."
+
+pub fn undone(topic: Topic, exam: Exam, raised: Example) -> Text {
+  "Undone. {current_definition(topic, exam)}\nThe case at hand is {raised.name}."
+}
 
 pub fn suggestion(hint: Hint) -> Text {
   settled = if hint.conflicts == 1 {
@@ -99,11 +106,15 @@ pub fn suggestion(hint: Hint) -> Text {
 // Lists each ruling with its example's features, which is what an amendment has to work with.
 pub fn position(topic: Topic, begun: Exam?) -> Text {
   exam = begun else return no_position
-  var lines: List<Text> = ["{capitalized(thesis(topic, exam.position.definition))}."]
+  var lines: List<Text> = [current_definition(topic, exam)]
   for ruling in exam.position.rulings_on(exam.cabinet) {
     ruled = capitalized(verdict(topic, ruling.example, ruling.counts))
     lines.push("* {ruled}. It {facts(ruling.example, ruling.example.features)}.")
   }
 
   lines.join("\n")
+}
+
+fn current_definition(topic: Topic, exam: Exam) -> Text {
+  "{capitalized(thesis(topic, exam.position.definition))}."
 }

@@ -12,6 +12,7 @@ pub table Command | spellings: Str {
   help            | "help/?"
   features        | "features"
   hint            | "hint"
+  undo            | "undo"
   position        | "position"
   quit            | "quit/exit/i give up"
 }

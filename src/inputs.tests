@@ -139,3 +139,5 @@ expect heard("") == :blank
 expect heard("?") == :command(:help)
 expect heard("I give up!") == :command(:quit)
 expect heard("Reverse") == :statement(:reversal)
+expect heard(" Undo! ") == :command(:undo)
+expect heard("undo hot") == :unclear(:bad_definition(:unknown_word("undo")))

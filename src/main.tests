@@ -326,3 +326,118 @@ test "hints go by my rulings" with scenarios {
     ending: "* A hot dog is a sandwich. The student took 3 hints. Result: adjourned.",
   )
 }
+
+test "a slip can be undone, and leaves no trace in the dialogue" with scenarios {
+  with_program(() => {
+    output =
+      sit("chair", "four legs and a back\nno\nit must have a back\nundo\nunless it is alive\n")
+    expect output.contains(
+      "[Undone. A thing is a chair when it has four legs and has a back. The case at hand is a"
+        + " horse.] [It can be sat on, is for one person, has legs, has four legs, has a back, is"
+        + " movable and is alive. Type a new definition, add to it (and ..., or ..., unless ...),"
+        + " or type drop FEATURE, hint or reverse.] EXAMINER: The creature grows another leg."
+    )
+    expect output.contains("After 2 attempts")
+
+    flawless = sit("chair", "four legs and a back\nno\nunless it is alive\n")
+    expect output.cut_text("A DIALOGUE").1 == flawless.cut_text("A DIALOGUE").1
+  })
+}
+
+test "each undo takes back one more amendment, but not my first definition" with scenarios {
+  undone = "[Undone. A thing is a sandwich when it has bread and has a filling"
+  expect_replies(
+    :sandwich,
+    [
+      ("undo", "[There is nothing to undo.] EXAMINER:"),
+      ("bread and a filling", "Is a wallet"),
+      ("undo", "[There is nothing to undo.] EXAMINER:"),
+      ("and edible", "Is a stuffed turkey"),
+      ("unless hot", "Is a grilled cheese"),
+      ("drop filling", "Is a grilled cheese"),
+      ("undo", "{undone} and is edible, unless it is hot. The case at hand is a grilled cheese.]"),
+      ("undo", "{undone} and is edible. The case at hand is a stuffed turkey.]"),
+      ("undo", "{undone}. The case at hand is a wallet between two slices of rye.]"),
+      ("undo", "Type yes, no, or a new definition.] [There is nothing to undo.] ON THE"),
+    ],
+    ending: "POSITION ------------------ The student holds that a thing is a sandwich when it has"
+      + " bread and has a filling. Result: adjourned.",
+  )
+}
+
+test "an undo looks past commands and refused lines, and reopens his question" with scenarios {
+  expect_replies(:pet, [
+    ("an animal that has an owner", "Is a dairy cow a pet?"),
+    ("tame", "Is a husband a pet?"),
+    ("position", "[A thing is a pet when it is tame.]"),
+    ("zork", "[He doesn't know the word"),
+    ("drop furry", "[Your definition doesn't mention that.]"),
+    ("undo", "it is an animal and has an owner. The case at hand is a dairy cow.]"),
+    ("no", "I am relieved to hear it. A dairy cow is not a pet."),
+    ("help", "undo: take back your last amendment."),
+  ])
+}
+
+test "an amendment that was undone isn't one that I've tried already" with scenarios {
+  expect_replies(
+    :sandwich,
+    [
+      ("bread", "Is a wallet"),
+      ("meat or cheese", "Very well, we begin again."),
+      ("undo", "[Undone. A thing is a sandwich when it has bread."),
+      ("meat or cheese", "Very well, we begin again."),
+      ("bread", "You have tried that already"),
+      ("undo", "[Undone. A thing is a sandwich when it has meat or has cheese."),
+      ("bread", "You have tried that already"),
+    ],
+    ending: "After 3 attempts",
+  )
+}
+
+test "hints still count after an undo, and the next is a new one" with scenarios {
+  hint = "[Try: and it is kept for company That would settle 7 of the 8 cases against you.]"
+  expect_replies(
+    :pet,
+    [
+      ("an animal that has an owner", "Is a dairy cow a pet?"),
+      ("hint", hint),
+      ("and it is furry", "Is a goldfish a pet?"),
+      ("hint", "[Try: or it is not human and is tame"),
+      ("undo", "The case at hand is a dairy cow.]"),
+      ("hint", hint),
+      ("undo", "[There is nothing to undo.]"),
+      ("hint", hint),
+      ("and it is kept for company", "Is a stuffed parrot a pet?"),
+      ("and it is alive", "I have nothing left."),
+    ],
+    ending: "The student took 3 hints. Result: passed with distinction.",
+  )
+}
+
+test "an undo goes back to my concession, which I can still reverse" with scenarios {
+  expect_replies(
+    :chair,
+    [
+      ("four legs and a back", "Is a horse a chair?"),
+      ("no", "It will have to be amended."),
+      ("drop back", "I ask again: is a horse a chair?"),
+      ("undo", "The case at hand is a horse.]"),
+      ("yes", "[You have ruled already."),
+      ("reverse", "So a horse is a chair after all."),
+    ],
+    ending: "The student has ruled both ways on a horse.",
+  )
+}
+
+test "an undo never makes him forget a concession" with scenarios {
+  expect_replies(
+    :pet,
+    [
+      ("an animal that has an owner", "Is a dairy cow a pet?"),
+      ("tame", "Is a husband a pet?"),
+      ("no", "A husband is not a pet."),
+      ("undo", "[There is nothing to undo.]"),
+    ],
+    ending: "a pet when it is tame. The student has granted: * A husband is not a pet.",
+  )
+}

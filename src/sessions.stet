@@ -104,6 +104,7 @@ fn Session.obey(edit self, command: Command) -> List<Passage> {
     :help => [:aside(asides.help(@topic))]
     :features => [:aside(asides.features(@topic))]
     :hint => @hint()
+    :undo => @undo()
     :position => [:aside(asides.position(@topic, @exam))]
     :quit => {
       @has_quit = true
@@ -121,6 +122,17 @@ fn Session.hint(edit self) -> List<Passage> {
   if not @has_fresh_hint { @hints_taken += 1 }
   @has_fresh_hint = true
   [:aside(asides.suggestion(hint))]
+}
+
+fn Session.undo(edit self) -> List<Passage> {
+  edit exam = @exam else return [:aside(asides.nothing_to_undo)]
+  if not exam.undo() { return [:aside(asides.nothing_to_undo)] }
+
+  @dialogue.truncate(@dialogue.size - 2)  // The amendment goes, and so does his reply.
+  @has_fresh_hint = false
+
+  raised = exam.objection() else return []  // The exam was over before the amendment.
+  [Passage.aside(asides.undone(@topic, exam, raised))] + @prompt()
 }
 
 fn Session.hear(edit self, statement: Statement, line: Str) -> List<Passage> {
@@ -144,10 +156,11 @@ fn Session.exchange(edit self, speech: Text, reply: Text) -> List<Passage> {
   @dialogue.push(:student(speech))
   @dialogue.push(:examiner(reply))
   @has_fresh_hint = false
+  [Passage.examiner(reply)] + @prompt()
+}
 
-  var passages: List<Passage> = [:examiner(reply)]
-  if @exam is some(exam) and asides.prompt(exam) is some(prompt) { passages.push(:aside(prompt)) }
-  passages
+fn Session.prompt(self) -> List<Passage> {
+  if @exam is some(exam) and asides.prompt(exam) is some(prompt) { [:aside(prompt)] } else { [] }
 }
 
 // The student's own words, tidied for print.
