@@ -18,6 +18,7 @@ type Step =
   | reverse
   | mumble
   | hint
+  | undo
 
 // The definition is "`wanted[0]` or `wanted[1]`, unless `barred`", and then each of the clauses.
 type Notebook {
@@ -29,7 +30,7 @@ type Notebook {
   wavered_on: Set<Text> = Set(),
   attempts: Int = 0,
   hints: Int = 0,
-  has_fresh_hint: Bool = false,  // whether one was given since the last definition or ruling
+  has_fresh_hint: Bool = false,  // whether one was given since the last definition, ruling or undo
 }
 
 fn Notebook.admits(self, example: Example) -> Bool {
@@ -229,6 +230,24 @@ fn checked_amendment(edit session: Session, edit notebook: Notebook, line: Str) 
   checked_challenge(session, notebook, speech)
 }
 
+// Types "undo", and turns the notebook back to an earlier page, apart from its count of hints.
+fn expect_undo(edit session: Session, edit notebook: Notebook, earlier: Notebook) {
+  passages = session.respond("undo")
+  expect earlier.rulings == notebook.rulings
+  notebook = Notebook { ..earlier, hints: notebook.hints, has_fresh_hint: false }
+
+  // Unlike main, these tests go on typing after the exam is over.
+  pressed = notebook.worst(cabinets.of(session.topic)) else {
+    expect passages.is_empty() and session.is_over()
+    return
+  }
+
+  [:aside(undone), :aside(prompt)] = passages else panic("he didn't undo it")
+  expect_thesis(session.topic, notebook, between(undone, "Undone. A thing is", "."))
+  expect undone.ends_with(".\nThe case at hand is {pressed.name}.")
+  expect prompt.contains("Type yes, no") == (notebook.just_ruled_on != pressed.name)
+}
+
 // What he says after "a thing is" admits the same examples as the notebook does.
 fn expect_thesis(topic: Topic, notebook: Notebook, said: Text?) {
   thesis = said else panic("he read nothing back")
@@ -304,7 +323,11 @@ fn expect_agreement(topic: Topic, steps: [Step]) {
   known = topic.features()
   var session = Session.new(topic), notebook = Notebook { wanted: [known[0]], barred: known[1] }
   var asked = checked_amendment(edit session, edit notebook, notebook.definition())
+
+  // what stood before each amendment since the last ruling
+  var undoable = List<(Notebook, Text?)>()
   for step in steps {
+    before = (notebook, asked)
     match step {
       :define(first, second, barred) => {
         notebook.wanted = [first, second].map(at => known[Int(at) % known.size])
@@ -347,7 +370,16 @@ fn expect_agreement(topic: Topic, steps: [Step]) {
         if not notebook.has_fresh_hint { notebook.hints += 1 }
         notebook.has_fresh_hint = true
       }
+      :undo => if undoable.pop() is some((earlier, question)) {
+        expect_undo(edit session, edit notebook, earlier)
+        asked = question
+      } else {
+        expect_refusal(edit session, "undo")
+      }
     }
+
+    if notebook.attempts > before.0.attempts { undoable.push(before) }
+    if notebook.just_ruled_on is not none { undoable.clear() }
   }
 
   expect_review(edit session, notebook)
@@ -370,9 +402,10 @@ test "he and the notebook agree on which clause is one too deep" {
   expect_agreement(:chair, [first] + List.filled_by(101, at => Step.add(links[at % 2], 0)))
 }
 
-test "a hint counts again only after a definition or a ruling" {
-  between = each(Step.mumble, Step.reverse, Step.add(:also, 0), Step.answer(false))
+test "a hint counts again only after a definition, a ruling or an undo" {
+  between = each(Step.mumble, Step.reverse, Step.add(:also, 0), Step.answer(false), Step.undo)
   expect_agreement(:chair, [Step.hint, :hint, between, :hint, :reverse, :hint, :hint])
+  expect_agreement(:chair, [Step.hint, between, :undo, :hint, between, :hint, :undo, :hint])
 }
 
 type Turn = define(u8) | answer(Bool)
@@ -497,4 +530,32 @@ test "he answers a drop just as he would what's left" (topic: Topic, draws: List
 
   expect dropper.transcript().filter(passage => passage is not :student(_))
     == typist.transcript().filter(passage => passage is not :student(_))
+}
+
+test "once slips are undone, the exam goes on as if they had never been typed" (
+  topic: Topic,
+  turns: List<(u8, u8)>,
+) {
+  named = topic.features()[..3].map(feature => feature.present)
+  amendments = ["it", "and it", "or it", "unless it", "drop"].flat_map(
+    opening => named.map(name => "{opening} {name}")
+  )
+  lines = amendments + ["yes", "no", "no", "no", "reverse", "position", "undo"]
+
+  var clumsy = Session.new(topic), careful = Session.new(topic)
+  expect clumsy.respond(amendments[0]) == careful.respond(amendments[0])
+  for (slips, draw) in turns {
+    var heard = 0
+    for slip in 0..Int(slips) % 4 {
+      line = amendments[(Int(slips) + slip) % amendments.size]
+      if clumsy.respond(line) is [:examiner(_), ..] { heard += 1 }
+    }
+
+    for _ in 0..heard { _ = clumsy.respond("undo") }
+
+    line = lines[Int(draw) % lines.size]
+    expect clumsy.respond(line) == careful.respond(line)
+  }
+
+  expect clumsy.transcript() == careful.transcript()
 }

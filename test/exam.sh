@@ -69,3 +69,16 @@ expect_text 'The student took 3 hints.'
 yes "$(printf 'edible and bread and a filling and two slices\nhint')" | head -n 4000 > in
 "$PROGRAM" < in > out
 expect_text 'The student took 2000 hints.'
+
+# Amendments to a very long definition are undone, and so are very many short ones.
+{
+  yes 'bread and' | head -n 100000 | tr '\n' ' '
+  printf '%s\n' hot 'unless sweet' 'drop hot'
+  yes filling | head -n 2000
+  yes undo | head -n 2003
+} > in
+"$PROGRAM" < in > out
+[ "$(grep -c 'Undone' out)" = 2002 ]
+[ "$(grep -c '^STUDENT' out)" = 1 ]
+expect_text 'There is nothing to undo.'
+expect_text 'and has bread and is hot. Result: adjourned.'
