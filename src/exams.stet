@@ -23,6 +23,9 @@ spec fn last_ruling(moves: [Move], name: Text) -> Bool? {
 }
 
 spec fn last_definition(moves: [Move]) -> Definition? {
+  claim moves.last_where(move => move is :define(_))
+    == if result is some(found) { Move.define(found) } else { none }
+
   last = try moves.last()
   if last is :define(definition) { definition } else { last_definition(moves[..moves.size - 1]) }
 }
@@ -162,9 +165,25 @@ pub fn Exam.hear(edit self, statement: Statement) -> Move? {
   move
 }
 
+// The last move is a definition, and isn't the first one.
+pub spec fn ends_in_amendment(moves: [Move]) -> Bool {
+  moves.last() is some(:define(_)) and last_definition(moves[..moves.size - 1]) is not none
+}
+
 // Takes back the last move if it's an amendment, and says whether it did. An amendment that has
 // been followed by a ruling stays, since to go back past the ruling would be to forget it.
 pub fn Exam.undo(edit self) -> Bool {
+  claim @cabinet == old @cabinet
+  claim result == ends_in_amendment(old @moves)
+  claim if result {
+    @moves == (old @moves)[..(old @moves).size - 1]
+  } else {
+    identical(self, old self)
+  }
+
+  // No concession is forgotten or invented.
+  claim identical(@position.rulings, old @position.rulings)
+
   if @moves.last() is not some(:define(_)) { return false }
   some(:define(previous)) =
     @moves[..@moves.size - 1].last_where(move => move is :define(_)) else return false
@@ -173,3 +192,12 @@ pub fn Exam.undo(edit self) -> Bool {
   _ = @moves.pop()
   true
 }
+
+spec fn is_undoable(statement: Statement, before: Exam) -> Bool {
+  var exam = copy before
+  some(:define(_)) = exam.hear(statement) else return true
+  exam.undo() and identical(exam, before)
+}
+
+// Any amendment can be undone, and that leaves the exam just as it was before.
+claim every statement: Statement, exam: Exam { is_undoable(statement, exam) }

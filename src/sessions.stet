@@ -4,7 +4,7 @@ import ./cabinets
 import ./closing
 import ./english
 import ./examiner
-import ./exams { Exam, Statement, amounts_to }
+import ./exams { Exam, Statement, amounts_to, ends_in_amendment }
 import ./features { Topic }
 import ./hints
 import ./inputs { Command }
@@ -19,6 +19,8 @@ pub type Session {
   has_fresh_hint: Bool = false,  // whether one has been given since the record last changed
   has_quit: Bool = false,
 }
+  // After his opening, each move has two speeches.
+  claim @dialogue.size == 1 + 2 * (@exam?.moves.size else 0)
   claim if @exam is some(exam) { exam.cabinet == cabinets.of(@topic) }
   // Only the cabinet's examples are ruled on, so listing theirs leaves out no ruling.
   claim if @exam is some(exam) {
@@ -67,28 +69,47 @@ spec fn is_recorded(statement: Statement, before: Exam?, after: Exam?) -> Bool {
 
 spec fn move_count(session: Session) -> Int { session.exam?.moves.size else 0 }
 
+// Whether `after` is what an undo makes of the sitting. If the record ends in an amendment, that
+// goes, with its two speeches. Otherwise nothing changes.
+spec fn is_undone(before: Session, after: Session) -> Bool {
+  if before.exam is some(earlier) and ends_in_amendment(earlier.moves) {
+    after.exam is some(exam)
+      and exam.moves == earlier.moves[..earlier.moves.size - 1]
+      and identical(exam.position.rulings, earlier.position.rulings)
+      and after.dialogue == before.dialogue[..before.dialogue.size - 2]
+      and after.hints_taken == before.hints_taken
+  } else {
+    identical(after, before)
+  }
+}
+
 pub fn Session.respond(edit self, line: Str) -> List<Passage> {
   claim @topic == old @topic
 
-  // Only "quit" quits, and only a statement goes on record, as just what it amounts to.
+  // Only "quit" quits, and only a statement goes on record, as just what it amounts to. Only "undo"
+  // takes anything off it.
   claim if inputs.read(@topic, cabinets.of(@topic), line) returns input {
     @has_quit == (old @has_quit or input is :command(:quit))
       and if input is :statement(statement) {
         is_recorded(statement, old @exam, @exam)
+      } else if input is :command(:undo) {
+        is_undone(old self, self)
       } else {
         identical(@exam, old @exam)
       }
   }
 
-  // A line either makes one move, and goes into the dialogue with his reply, or changes neither.
+  // A line either makes one move, and goes into the dialogue with his reply, or gets only asides.
+  // Then it changes neither, unless it's "undo".
   claim if result.first() is some(:examiner(reply)) {
     move_count(self) == move_count(old self) + 1
       and @dialogue.get((old @dialogue).size) is some(:student(speech))
       and @dialogue == old @dialogue + [:student(speech), :examiner(reply)]
   } else {
-    identical(@exam, old @exam)
-      and @dialogue == old @dialogue
-      and every passage in result { passage is :aside(_) }
+    result.all(passage => passage is :aside(_))
+      and if inputs.read(@topic, cabinets.of(@topic), line) returns input {
+        input is :command(:undo) or (identical(@exam, old @exam) and @dialogue == old @dialogue)
+      }
   }
 
   match inputs.read(@topic, cabinets.of(@topic), line) {
@@ -132,7 +153,7 @@ fn Session.undo(edit self) -> List<Passage> {
   @has_fresh_hint = false
 
   raised = exam.objection() else return []  // The exam was over before the amendment.
-  [Passage.aside(asides.undone(@topic, exam, raised))] + @prompt()
+  [Passage.aside(asides.undone(@topic, exam, raised))] + prompt(exam)
 }
 
 fn Session.hear(edit self, statement: Statement, line: Str) -> List<Passage> {
@@ -141,26 +162,30 @@ fn Session.hear(edit self, statement: Statement, line: Str) -> List<Passage> {
   edit exam = @exam else return @begin(statement, line)
   before = copy exam.position
   move = exam.hear(statement) else return [:aside(asides.refusal(statement, exam))]
-  @exchange(spoken(statement, line), examiner.reply(@topic, before, move, exam))
+  @has_fresh_hint = false
+  reply = examiner.reply(@topic, before, move, exam)
+  exchange(edit @dialogue, spoken(statement, line), reply) + prompt(exam)
 }
 
 fn Session.begin(edit self, statement: Statement, line: Str) -> List<Passage> {
+  proved require @exam is none
+
   :definition(definition) = statement else return [:aside(asides.how_to_define(@topic))]
   exam = Exam.new(cabinets.of(@topic), definition)
   @exam = exam
-  @exchange(spoken(statement, line), examiner.first_reply(@topic, exam))
+  reply = examiner.first_reply(@topic, exam)
+  exchange(edit @dialogue, spoken(statement, line), reply) + prompt(exam)
 }
 
-// Adds both speeches to the dialogue, and returns what to show now.
-fn Session.exchange(edit self, speech: Text, reply: Text) -> List<Passage> {
-  @dialogue.push(:student(speech))
-  @dialogue.push(:examiner(reply))
-  @has_fresh_hint = false
-  [Passage.examiner(reply)] + @prompt()
+// Adds both speeches to the dialogue, and returns the one to show now.
+fn exchange(edit dialogue: List<Passage>, speech: Text, reply: Text) -> List<Passage> {
+  dialogue.push(:student(speech))
+  dialogue.push(:examiner(reply))
+  [:examiner(reply)]
 }
 
-fn Session.prompt(self) -> List<Passage> {
-  if @exam is some(exam) and asides.prompt(exam) is some(prompt) { [:aside(prompt)] } else { [] }
+fn prompt(exam: Exam) -> List<Passage> {
+  if asides.prompt(exam) is some(text) { [:aside(text)] } else { [] }
 }
 
 // The student's own words, tidied for print.
