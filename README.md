@@ -27,6 +27,7 @@ A sitting goes like this, with some of his lines cut:
 | `and edible`, `or wrapped`, `unless hot` | add to it |
 | `drop hot` | take a feature out of it |
 | `hint` | get a repair for the case that he's pressing |
+| `undo` | take back your last amendment |
 | `yes`, `no` | rule on the case that he has asked about |
 | `a hot dog is not a sandwich` | rule on any of his examples by name |
 | `reverse` | turn the ruling under discussion into its opposite |
@@ -55,6 +56,18 @@ Otherwise he picks a clause of facts about that case, with `unless` if your defi
 `or` if not. The fewest facts win, and then the most settled. Following hints always finishes the
 exam, unless your definition gets too deep, and then he asks for a new one. The final position says how
 many hints you took, but your result is the same.
+
+## Undoing a slip
+`undo` takes back your latest amendment, whether that was a new definition, an added clause or a drop.
+The exam goes back to where it stood just before you typed it:
+
+    Undone. A thing is a chair when it has four legs and has a back.
+    The case at hand is a horse.
+
+The amendment and his reply leave the dialogue, and it no longer counts as an attempt, or as something
+that you've tried. Hints that you took still count, and the next is a new one. Another `undo` takes
+back the amendment before that, as far as your first definition or your latest ruling. Then he says
+`There is nothing to undo.` He never forgets a concession, so undo a slip before you answer him.
 
 ## How he reads
 English can't always settle what you meant, so he reads by fixed rules, and brackets settle any
@@ -134,12 +147,16 @@ memory isn't ruled out, nor is a crash in a library.
 - A definition is always recorded once he has read it. After the first one, so is a ruling by name,
   and so is a clause unless it nests too deeply, and a drop unless its feature isn't mentioned or
   nothing would be left.
+- An undo straight after any amendment leaves the record, and so your definition, exactly as it was
+  before. It's refused just when the record doesn't end in an amendment, and it never changes a ruling.
 - The rulings that are selected for the final position are all of those on record and no others, in
   the cabinet's order.
 
 **The sitting**
-- A line either adds one move to the record and one exchange to the dialogue, or changes neither.
-  A command, or a line that he refuses, changes neither.
+- Any line but `undo` either adds one move to the record and one exchange to the dialogue, or changes
+  neither. Any other command, or a line that he refuses, changes neither.
+- An undo takes just the last move off the record and the last exchange out of the dialogue, and keeps
+  the count of hints. One that's refused changes nothing at all.
 - He takes no more lines once you've quit or nothing in your topic's cabinet conflicts, and he
   doesn't close the exam any sooner unless the input ends or fails. In each of those cases, the
   dialogue is written up.
@@ -156,6 +173,7 @@ memory isn't ruled out, nor is a crash in a library.
   follows the hints to the end of the exam. That he always finds a clause rests on the examples all
   differing, and he'd panic if he didn't.
 - That he withholds a hint that's too deep, and how many hints the final position says that you took.
+- What he says to an undo, and that he then speaks just as if the slip had never been typed.
 - Counting how deeply a definition nests, which the proofs take as given.
 - Putting his choices and the record into sentences, and printing them. Generated sittings are
   compared with a notebook that's kept separately, for the case that he asks about, his reasons and
