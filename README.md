@@ -112,8 +112,8 @@ apply to added clauses too.
 ## What's proved
 The proofs start from what he took your line to be, and stop before his choices are put into words.
 They cover the calls that return. Every index, sum and division in the program's own code is proved
-safe too, apart from the parser's look back at the word that it has just read. Running out of stack or
-memory isn't ruled out, nor is a crash in a library.
+safe too, apart from the parser's look back at the word that it has just read, and adding one to the
+64-bit count of hints. Running out of stack or memory isn't ruled out, nor is a crash in a library.
 
 **Definitions**
 - A definition admits just what its `and`, `or`, `not` and `unless` say, and a clause that you add
