@@ -111,9 +111,15 @@ apply to added clauses too.
 
 ## What's proved
 The proofs start from what he took your line to be, and stop before his choices are put into words.
-They cover the calls that return. Every index, sum and division in the program's own code is proved
-safe too, apart from the parser's look back at the word that it has just read, and adding one to the
-64-bit count of hints. Running out of stack or memory isn't ruled out, nor is a crash in a library.
+So they don't show that he understood you, or that what's printed is right. The rules below hold as
+long as the program doesn't crash or hang.
+
+No index, sum or division in the program's own code can crash it, with two exceptions that aren't
+proved: the parser's look back at the word that it has just read, and adding one to the 64-bit count of
+hints. Running out of stack or memory isn't ruled out, nor is a crash in a library.
+
+Below, a case *conflicts* if your definition goes against your ruling on it or, if you've given none,
+against his own view. The *record* is the list of your definitions and rulings, in order.
 
 **Definitions**
 - A definition admits just what its `and`, `or`, `not` and `unless` say, and a clause that you add
@@ -124,43 +130,49 @@ safe too, apart from the parser's look back at the word that it has just read, a
   verdicts that your definition would if those mentions, and the groups they empty, were passed over.
 
 **His search**
-- The case that he picks conflicts with your definition: it goes against your ruling on that case
-  or, if you've given none, against his own view.
+- The case that he picks really conflicts.
 - He picks a contradiction of your own ruling if there is one, and among cases of the same kind, one
   that he's surest of. A tie goes to the first in the cabinet.
 - His search comes up empty exactly when no case in the cabinet conflicts.
-- He finds a precedent exactly when you've ruled the other way on an example that differs in at most
-  two features. It's the closest such example, and a tie goes to the first in the cabinet.
+- A precedent for a case is an example that differs from it in at most two features, where your ruling
+  on the example is the opposite of your definition's verdict on the case. His search finds one exactly
+  when there is one. It's the closest, and a tie goes to the first in the cabinet.
 
 **Hints**
 - The repair that he picks for a case ends that case's conflict, and starts no new one in the cabinet.
   It settles just as many as he counts, and his count of all the conflicts is right too.
 - So each repair leaves fewer conflicts than there were, and following them can't go on forever.
-- If any drop is safe, he picks a drop, and no safe one settles more.
-- The record takes the repair as he meant it, unless it's a clause that would nest too deeply.
+- If any drop that he tries is safe, he picks a drop, and none of the safe ones settles more. That he
+  tries every feature of your topic is only tested.
+- Making the repair gives you the definition that he had in mind, unless it's a clause that would nest
+  too deeply.
 
 **The record**
-- The rulings on record are just your latest ones on each example. An amendment adds or removes none.
+- He holds you to just your latest ruling on each example. An amendment adds or removes none.
 - A bare yes or no rules on the case that he's pressing, and is refused if you've just ruled on that.
 - `reverse` turns the ruling that he's holding against you, or else the one that you've just given,
   and is refused only if there's neither.
-- A definition is always recorded once he has read it. After the first one, so is a ruling by name,
-  and so is a clause unless it nests too deeply, and a drop unless its feature isn't mentioned or
-  nothing would be left.
+- A definition that he has read is always recorded. Once you have one, so is a ruling by name. A clause
+  is refused only if it nests too deeply, and a drop only if its feature isn't mentioned or nothing
+  would be left.
 - An undo straight after any amendment leaves the record, and so your definition, exactly as it was
-  before. It's refused just when the record doesn't end in an amendment, and it never changes a ruling.
-- The rulings that are selected for the final position are all of those on record and no others, in
-  the cabinet's order.
+  before. It never changes a ruling. It's refused just when the record is empty, or ends in a ruling
+  or your first definition.
+- The list of rulings that he draws up for the final position has your latest on each example and no
+  others, in the cabinet's order. Sorting them into those that you granted and those that you maintain
+  is only tested, and so is your result.
 
 **The sitting**
-- Any line but `undo` either adds one move to the record and one exchange to the dialogue, or changes
-  neither. Any other command, or a line that he refuses, changes neither.
-- An undo takes just the last move off the record and the last exchange out of the dialogue, and keeps
+- Each definition, amendment or ruling that he accepts adds one entry to the record, and one exchange
+  to the dialogue. A line that he refuses changes neither, and nor does `hint`, `position`, `features`,
+  `help` or `quit`.
+- An undo takes just the last entry off the record and the last exchange out of the dialogue, and keeps
   the count of hints. One that's refused changes nothing at all.
 - He takes no more lines once you've quit or nothing in your topic's cabinet conflicts, and he
   doesn't close the exam any sooner unless the input ends or fails. In each of those cases, the
   dialogue is written up.
-- Once you've given a definition, the dialogue has every speech on record, in order, and no others.
+- Once you've given a definition, the write-up has every exchange that you haven't undone, in order,
+  and no others.
 
 ## What's only tested
 - Reading your lines. Generated lines are compared with what they were built to mean.
