@@ -59,3 +59,63 @@ These follow README.md or NOTES.md, but could hurt a student.
    | `bread without meat, cheese, or a sweet filling` | (has bread and has no meat) or has cheese or (is sweet and has a filling) | `, or` joins only single features |
    | `bread unless sweet. it must be edible.` | has bread, unless it is sweet and is edible | `unless` runs past a full stop |
    | `bread containing meat or cheese` | (has bread and has meat) or has cheese | `contains` starts a plain list, but `containing` doesn't |
+
+## 2027-01-08, at 2406072
+A second review of the same code, where the first didn't look. Its two bugs are still open. I tried:
+- 600 random sittings of rulings by name, and then hints to the end (3,333 hints). A separate model checked
+  which hint wins, ties, precedents, his remarks on the last definition, and the final position's lists,
+  attempts and bullets. Each first definition was also typed back in his words. All agreed.
+- 5,677 lists, each with and without a comma before the last `or`. They differed only where the first item
+  wasn't a single feature, which the rule leaves out.
+- About 200 more lines by hand: `without`, `neither`, `either`, humans and owners, dashes and other
+  punctuation, and answers that don't say "yes", "no" or the topic's name.
+- A real terminal (Ctrl-D at and inside a line, Ctrl-C, an arrow key), bad arguments, closed input, a full
+  disk for output, and a line of 40 MB, which took 8 seconds. I also read the three cabinets against their
+  descriptions. Nothing was wrong.
+
+I found one bug.
+
+### Bug 3: "It isn't", a dash and a reason replace my definition
+Input, to `tmp/main chair`:
+
+    four legs and a back
+    It isn't - it's alive
+
+The second line answers "Is a horse a chair?"
+
+**Right answer:** he refuses it and changes nothing. `It isn't` alone is a no, and NOTES.md says that "a yes
+or no with anything but the verdict after it" changes nothing and stays out of the dialogue. He does refuse
+`No - it's alive` and `it isn't, it's alive`.
+
+**What he did:** "Very well, we begin again. Now a thing is a chair when it is not alive." My definition is
+replaced by one that I never offered, and it counts as an attempt. If I answer his next question, it can't
+be undone, and the final position says that I hold it. `It is - it has four legs` goes the same way, and
+so does `It isn't - it has no bread` in the sandwich exam.
+
+It breaks the same rule as bug 1, but these lines never name the topic, so try both after a fix.
+
+### For the owner to decide
+These don't break a rule in README.md or NOTES.md, but could hurt a student.
+
+3. **A long hint is printed on two lines, and pasting it can replace my definition.** About 4% of the hints
+   above were that long. Type `has a filling and is hot`, `or it is handheld and has meat`,
+   `or it has bread and is sweet` and `hint`:
+
+       [Try: or it is edible and has bread and has a filling and is
+       handheld
+
+   Pasted as printed, the first line is refused, and the second makes `handheld` my whole definition.
+   `undo` mends it, if I notice before I answer.
+4. **More lines are read as their opposite, or nearly.** He reads each back, but doesn't refuse it.
+
+   | I type | He takes it as | Because |
+   |-|-|-|
+   | `a seat without arms and wheels` | can be sat on and has no arms and has wheels | a denial stops at `and` |
+   | `a seat with neither arms or wheels` | can be sat on and (has no arms or has wheels) | `neither` starts no plain list |
+   | `an animal that is not caged or kept for food` | (is an animal and is not confined) or is kept for food | `kept` ends a plain list |
+   | `an animal loved by a person or a human` | (is an animal and is loved) or is human | a human after `or` is the thing itself |
+   | `an animal with an owner that is a person` | is an animal and has an owner and is human | so is a person after `is` |
+   | `bread !sweet` or `bread -sweet` | has bread and is sweet | `!` is a full stop, and `-` is a space |
+5. **Two refusals give a misleading reason.** `seats one person` gets `He doesn't know the word "person"`,
+   though `seats one` and `is for one person` are both read. `a chair is: a seat with a back` gets "A feature
+   is missing from that definition", though it's only the colon that's in the way.
