@@ -441,3 +441,32 @@ test "an undo never makes him forget a concession" with scenarios {
     ending: "a pet when it is tame. The student has granted: * A husband is not a pet.",
   )
 }
+
+test "an answer with a reason is refused, and his question stays open" with scenarios {
+  refusal = "[One thing at a time: type just yes, just no, or just a definition.]"
+  expect_replies(
+    :chair,
+    [
+      ("four legs and a back", "Is a horse a chair?"),
+      ("It is a chair. You can sit on it.", refusal),
+      ("It isn't - it's alive", refusal),
+      ("It is - it has four legs", refusal),
+      ("It isn't (it's alive)", refusal),
+      ("That's a chair, you can ride it", refusal),
+      ("its not its alive", refusal),
+      ("It is not a chair! Alive!", refusal),
+      ("it isn't", "A horse is not a chair."),
+    ],
+    ending: "The student holds that a thing is a chair when it has four legs and has a back.",
+  )
+  expect_replies(:sandwich, [
+    ("It is a sandwich: it has a filling", refusal),
+    ("it is a sandwich if it has a filling", "So a thing is a sandwich when it has a filling."),
+    ("It isn't -- no bread", refusal),
+    ("it is a sandwich it has bread", refusal),
+    ("it isn't sweet", "when it is not sweet."),
+    ("it is not (hot or sweet)", "when it is not such that (it is hot or is sweet)."),
+    ("it is open-faced", "when it is open-faced."),
+    ("a sandwich: bread with a filling", "when it has bread and has a filling."),
+  ])
+}
