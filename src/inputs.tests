@@ -48,6 +48,16 @@ test "a no that comes with its reason isn't a new definition" {
   expect heard(line) == :unclear(:qualified_answer)
 }
 
+test "a pause isn't a reason if it's inside a ruling, or if nothing follows it" {
+  for line in ["It is - a sandwich", "it is -", "It's a sandwich!,"] {
+    expect heard(line) == :statement(:answer(true))
+  }
+
+  expect heard("it is -- not a sandwich") == :statement(:answer(false))
+  expect heard("That is a sandwich.") == :unclear(:unknown_example)
+  expect heard("its not -") == :unclear(:bad_definition(:missing_feature))
+}
+
 test "an unfinished sentence isn't a ruling" {
   expect heard(each("it is a", "It's not the...", "a hot dog is an")) is :unclear(_)
 }
