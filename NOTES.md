@@ -21,6 +21,8 @@
 8. Whatever I've ruled, following hints finishes the exam, unless my definition gets too deep.
 9. After an undo, my definition is exactly the one that I had before that amendment.
 10. An undo that's refused changes nothing.
+11. A verdict with a reason after it changes neither my definition nor my rulings, and stays out of the
+    dialogue.
 
 ## Other rules
 - Equally embarrassing cases come in the cabinet's order, so the same lines always give the same exam.
@@ -77,6 +79,9 @@
 - "Can be" is refused anywhere in a definition, even in "something can be a chair if it has legs".
 - An opening "no" starts a definition only if a feature comes next, or next inside a bracket, as in
   "no meat". So "no its not bread", "no (it has no bread)" and "no - sweet" are refused.
+- A pause may follow any verdict that the line opens with, and not just the longest, so "it is - not
+  alive" is refused. Quotation marks don't hide a verdict, and a bracket or a question mark after the
+  pause counts as a word.
 - A ruling may stop at "is" or "is not", as in "it is", but "it is a" is unfinished and is refused.
 - Just after a concession he wants an amendment, and doesn't take a bare yes or no as a ruling.
 - `reverse` applies to the ruling that he's holding against you, or else to one that you've just given.

@@ -39,6 +39,19 @@ Ctrl-C ends the exam at once, with no dialogue.
 You may disagree with him about anything, and he'll hold you to it. To pass with distinction, fit
 his whole cabinet without overruling him. It can be done in all three.
 
+## Answering him
+Give your answer without a reason. A *verdict* is `it is`, `its` or `that is`, then perhaps `not`, then
+perhaps `a chair`, or whatever the topic is. Contractions count. Unless the whole line is a ruling, he
+refuses one that opens with a verdict if what comes straight after it is:
+
+- a pause, and then more words, as in `It is a chair. You can sit on it.` A pause is one of `.,:;!`, or
+  a dash, which is `--` or a `-` with a space before or after it.
+- `it`, `its` or `you`, even inside a bracket, as in `It isn't (it's alive)`.
+
+He says `One thing at a time`, ahead of any other refusal, even before your first definition. The line
+changes neither your definition nor your rulings, and stays out of the dialogue.
+`It is a chair if it has legs`, `it isn't alive` and `a chair: a seat with a back` are definitions.
+
 ## Repairing a definition
 `drop FEATURE` takes every mention of one feature out of your definition, and he answers as if you'd
 typed what's left. Name it as you would in an added clause, denied or not: `drop hot`, `drop cold` and
@@ -175,7 +188,8 @@ against his own view. The *record* is the list of your definitions and rulings, 
   and no others.
 
 ## What's only tested
-- Reading your lines. Generated lines are compared with what they were built to mean.
+- Reading your lines, which includes telling a verdict with a reason from a definition. Generated lines
+  are compared with what they were built to mean.
 - That typing his reading back gives the same definition. That's tried on generated definitions in
   every topic, on every pair of features, and at the deepest nesting that he accepts.
 - That a drop simplifies nothing else and nests no deeper, and that he answers it just as he would

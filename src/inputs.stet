@@ -43,6 +43,7 @@ pub fn read(topic: Topic, cabinet: [Example], typed: Str) -> Input {
   if assents.split('/').has(whole) { return :statement(:answer(true)) }
   if denials.split('/').has(whole) { return :statement(:answer(false)) }
 
+  has_reason = is_verdict_with_reason(topic, line, typed)
   if read_verdict(topic, line) is some(verdict) {
     if verdict.subject == ["it"] { return :statement(:answer(verdict.counts)) }
     for example in cabinet {
@@ -56,8 +57,10 @@ pub fn read(topic: Topic, cabinet: [Example], typed: Str) -> Input {
       return read_definition(topic, line[..line.size - 3])
     }
 
-    if line.last() == topic.name { return :unclear(:unknown_example) }
+    if line.last() == topic.name and not has_reason { return :unclear(:unknown_example) }
   }
+
+  if has_reason { return :unclear(:qualified_answer) }
 
   // Otherwise "no it has no bread" would be read as a double negative.
   if line is ["yes", ..] or (line is ["no", ..] and is_reason(topic, line[1..], typed)) {
@@ -73,6 +76,34 @@ fn is_reason(topic: Topic, rest: [Text], typed: Str) -> Bool {
 
   start = rest.find_where(word => word != "(") else return false
   rest[start] is "?" | "because" or tokens.starts_with_grammar(topic, rest[start..])
+}
+
+// Whether the line opens with a verdict and goes on to explain it, as in "it isn't - it's alive".
+fn is_verdict_with_reason(topic: Topic, line: [Text], typed: Str) -> Bool {
+  verdict_ends(topic, line).any(end => {
+    next = line.get(end) else return false
+    next is "," | ";"
+      or line[end..].first_where(word => word != "(") is some("it" | "its" | "you")
+      or words.has_dash_after(typed.replace(`"`, ""), line[..end].join(" "))
+  })
+}
+
+// Each place where an opening verdict could end. "It is not a chair" has three.
+fn verdict_ends(topic: Topic, line: [Text]) -> List<Int> {
+  var end = match line {
+    ["it" | "that", "is", ..] => 2
+    ["its", ..] => 1
+    else => return []
+  }
+
+  var ends: List<Int> = [end]
+  if line.get(end) == "not" {
+    end += 1
+    ends.push(end)
+  }
+
+  if line.get(end) == "a" and line.get(end + 1) == topic.name { ends.push(end + 2) }
+  ends
 }
 
 fn read_drop(topic: Topic, rest: [Text]) -> Input {

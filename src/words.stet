@@ -9,13 +9,16 @@ const respellings: List<(Text, Text)> = [
   ("that's", "that is"),
 ]
 
-// Brackets, commas and question marks come back as words, and any longer pause as a semicolon.
-pub fn split(line: Str) -> List<Text> {
+fn respelled(line: Str) -> Text {
   var plain = line.lower_ascii()
   for (from, to) in respellings { plain = plain.replace(from, to) }
+  plain
+}
 
+// Brackets, commas and question marks come back as words, and any longer pause as a semicolon.
+pub fn split(line: Str) -> List<Text> {
   var spaced = ""
-  for char in plain.chars {
+  for char in respelled(line).chars {
     match char {
       '(' | ')' | ',' | '?' => spaced.add(" {char} ")
       ';' | ':' | '.' | '!' => spaced.add(" ; ")
@@ -29,9 +32,9 @@ pub fn split(line: Str) -> List<Text> {
   words
 }
 
-// Whether the line opens with this word and a dash, which `split` treats as it does a hyphen.
+// Whether the line opens with these words and a dash, which `split` treats as it does a hyphen.
 pub fn has_dash_after(line: Str, opening: Str) -> Bool {
-  plain = line.lower_ascii().words().list().join(" ")
+  plain = respelled(line).words().list().join(" ")
   [" -", "- ", "--"].any(dash => plain.starts_with("{opening}{dash}"))
 }
 
