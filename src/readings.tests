@@ -332,6 +332,30 @@ test "the last comma doesn't break a list that starts a new phrase" {
     == "((is an animal and is kept for company) or is kept for food or has a job) and is not human"
 }
 
+test "the last comma doesn't break a list of phrases" {
+  for (line, meant) in [
+    (
+      "bread without meat, cheese, or a sweet filling",
+      "has bread and is not such that (it has meat or has cheese or (is sweet and has a filling))",
+    ),
+    (
+      "bread with no sweet filling, cheese, or meat",
+      "has bread and is not such that (it (is sweet and has a filling) or has cheese or has meat)",
+    ),
+    (
+      "a filling with a bun, flatbread, or two slices of bread",
+      "has a filling and (has a bun or has flatbread or (has two outer pieces and has bread))",
+    ),
+    (
+      "and it has no hot meat, cheese, layers, or sweet filling",
+      "is not such that (it (is hot and has meat) or has cheese or has many layers or (is sweet"
+        + " and has a filling))",
+    ),
+  ] {
+    expect reading(:sandwich, line) == meant
+  }
+}
+
 test "any other comma before an or still divides the line" {
   for (left, right) in [
     ("bread with meat", "cheese"),
