@@ -422,6 +422,30 @@ test "a list's last comma makes no difference after another phrase" (topic: Topi
   }
 }
 
+// What may stand before a list, and after it, where X is any feature.
+const list_openings = "/it is/and/or/unless/X/X,/X and/X but/X with/X without/X with no"
+  + "/X that has/X, which is/X but not/X and either/either X with/either X or no/X unless/neither"
+
+const list_endings = "/in a X/that is X/and X/but not X/, and X/, X/or X/, or X/unless X"
+
+test "the last comma makes no difference to any list of phrases, wherever it stands" (
+  topic: Topic,
+  phrases: [Phrase; 5],
+  draws: [u8; 3],
+) {
+  items = phrases[draws[0] % 3..].map(phrase => {
+    Phrase { ..phrase, others: phrase.others.first_items(2) }.said(topic).without_verbs().text
+  })
+
+  other = pick(plain_names(topic), draws[1]).text
+  after = pick(list_endings.split('/').list(), draws[2]).replace("X", other)
+  for before in list_openings.replace("X", other).split('/') {
+    start = "{before} {items[..items.size - 1].join(", the ")}"
+    end = "or a {items[items.size - 1]} {after}"
+    expect reading(topic, "{start}, {end}") == reading(topic, "{start} {end}")
+  }
+}
+
 test "neither denies the middle of its list too" {
   expect reading(:sandwich, "bread that is neither hot, sweet{each("", ",")} nor wrapped")
     == "has bread and is not hot and is not sweet and is not wrapped"
