@@ -37,8 +37,9 @@
 - A plain list ends before an alternative that isn't plain, so "no arms or legs or has wheels" admits
   anything with wheels. "Can be eaten" is one feature with a verb of its own, so it isn't plain after
   an "or", and its "be" starts no list.
-- In a plain list, as in any, a ", or" takes three or more single features. So it divides the line in
-  "no sweet filling, cheese, or meat", and "tame, has a name, or works" is three alternatives.
+- In a plain list, as in any, a ", or" takes three or more items. It looks at the last three, and if
+  one is a longer phrase, the first two need a comma between them. So it divides the line in "no meat
+  or cheese, or a sweet filling". "Tame, has a name, or works" is three alternatives.
 - A comma before a plain list looks past it, as it would past a bracket. So "furniture, which has a
   back or arms" has to be furniture, and "tame, has a name or works" has to be tame.
 - A plain list ends the alternatives of "with" or "either", as a bracket does. So in "with meat or a

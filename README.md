@@ -112,7 +112,8 @@ apply to added clauses too.
   that starts with `between`, `in` or `on` applies to all of them, as in
   `a sandwich is meat or cheese in a bun`. That doesn't go for a clause that you add.
 - A list of three or more single features means the same with or without a comma before its last
-  `or`, as in `bread with meat, cheese, or a filling`.
+  `or`, as in `bread with meat, cheese, or a filling`. So does `A, B, or C`, or a longer list, if its
+  items are phrases as in a plain list, as in `bread without meat, cheese, or a sweet filling`.
 - The first side of an `either` runs as far as its `or`, as in
   `edible and either bread and meat or a filling`. He refuses an `either` that's left with no `or`,
   as in `either bread with meat or a bun`, where `with` takes it.

@@ -120,11 +120,12 @@ pub fn resolve_commas(edit line: List<Token>) {
   }
 }
 
-// Whether this is the ", or" in a list of three or more single features.
+// Whether this is the ", or" in a list of three or more single features or phrases.
 fn is_serial_comma(line: [Token], at: Size) -> Bool {
   require at < line.size
 
   if line[at].words is not [",", "or"] or line[at].kind is :list_or { return false }
+  if ends_list_of_phrases(line, at) { return true }
 
   (first, middle, last) = (at - 3, at - 1, at + 1)
   if not [first, middle, last].all(item => is_feature(line, item)) { return false }
@@ -142,6 +143,14 @@ fn is_serial_comma(line: [Token], at: Size) -> Bool {
   separates_items(separator)
     and is_whole_alternative(line, first)
     and is_whole_alternative(line, last)
+}
+
+// Whether this joint ends "A, B, or C", where B and C are phrases as in a plain list.
+fn ends_list_of_phrases(line: [Token], at: Size) -> Bool {
+  middle = phrase_start(line, at) else return false
+  is_feature(line, middle - 2)
+    and line.get(middle - 1)?.kind == :comma
+    and [middle, at + 1].all(item => line.get(item) is some(token) and is_bare_feature(token))
 }
 
 // Whether this feature is neither denied nor joined to another condition.
@@ -237,12 +246,22 @@ fn is_bare_feature(token: Token) -> Bool {
     and token.words is not ["can", ..]
 }
 
-// Whether this ", or" is in a list of three or more single features. The first feature of a plain
-// list is a whole alternative whatever comes before it, which `is_serial_comma` couldn't know.
+// Whether this ", or" is in a list of three or more items. The first feature of a plain list is a
+// whole alternative whatever comes before it, which `is_serial_comma` couldn't know.
 fn carries_list_on(line: [Token], start: Size, at: Size) -> Bool {
   require at < line.size
 
   line[at].kind == :joint(:tight_or) or (at == start + 3 and is_whole_alternative(line, at + 1))
+}
+
+// If a phrase ends just before here, returns where it starts.
+fn phrase_start(line: [Token], end: Size) -> Size? {
+  for at in reverse 0..end {
+    if not is_feature(line, at) { break }
+    if at == 0 or not is_feature(line, at - 1) or ends_phrase(line, at - 1) { return at }
+  }
+
+  none
 }
 
 // Returns the place just after the phrase that starts here.

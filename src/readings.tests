@@ -361,9 +361,13 @@ test "any other comma before an or still divides the line" {
     ("bread with meat", "cheese"),
     ("bread with meat", "cheese or a bun"),
     ("bread with meat", "cheese, or a bun"),
-    ("bread with hot meat, cheese", "a bun"),
-    ("bread with meat, hot cheese", "a bun"),
-    ("bread with meat, cheese", "a hot bun"),
+    ("bread with hot meat, cheese", "in a bun"),
+    ("bread with meat, some hot cheese", "a bun"),
+    ("bread with meat, cheese in a bun", "a filling"),
+    ("bread with meat, cheese between two slices", "a bun"),
+    ("bread with meat, cheese", "has a hot bun"),
+    ("bread with meat, hot cheese", "can be eaten"),
+    ("bread with meat or cheese", "a sweet filling"),
     ("bread with meat, cheese", "no bun"),
     ("bread with meat or cheese", "a tortilla with a filling"),
     ("bread with meat or cheese", "a filling in a bun"),
