@@ -356,6 +356,29 @@ test "the last comma doesn't break a list of phrases" {
   }
 }
 
+test "a comma before each or doesn't break a list" {
+  for (line, meant) in [
+    (
+      "meat, or cheese, or a filling but not sweet",
+      "(has meat or has cheese or has a filling) and is not sweet",
+    ),
+    (
+      "meat, or cheese, or layers, or a filling, and bread",
+      "(has meat or has cheese or has many layers or has a filling) and has bread",
+    ),
+    (
+      "bread without meat, or cheese, or a filling",
+      "has bread and is not such that (it has meat or has cheese or has a filling)",
+    ),
+    (
+      "bread with meat, or a bun, or flatbread with cheese",
+      "(has bread and has meat) or has a bun or (has flatbread and has cheese)",
+    ),
+  ] {
+    expect reading(:sandwich, line) == meant
+  }
+}
+
 test "any other comma before an or still divides the line" {
   for (left, right) in [
     ("bread with meat", "cheese"),
