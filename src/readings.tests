@@ -473,6 +473,51 @@ test "the last comma makes no difference to any list of phrases, wherever it sta
   }
 }
 
+test "a list with a comma before each or is one condition" (
+  topic: Topic,
+  drawn: [u8; 5],
+  draws: [u8; 2],
+) {
+  known = plain_names(topic).map(name => name.without_verbs())
+  items = drawn[draws[0] % 3..].map(draw => pick(known, draw))
+  list = items.map(item => item.text).join(", or ")
+  one_of = Definition.any_of(items.map(item => item.meant))
+  other = pick(known, draws[1])
+  for (openings, meant) in [
+    ("/with/either/{list_verbs}", one_of),
+    ("without/{list_denials}", Definition.negated(one_of)),
+  ] {
+    for opening in openings.split('/') {
+      for link in ["but", ", and", "."] {
+        expect_meaning(topic, "it {opening} {list} {link} {other.text}", :all_of([
+          meant,
+          other.meant,
+        ]))
+      }
+
+      link = if opening.is_empty() { "but" } else { "and" }
+      expect_meaning(topic, "{other.text} {link} {opening} {list}", :all_of([other.meant, meant]))
+    }
+  }
+}
+
+test "three features that aren't one list are still divided at the first comma" {
+  for (line, meant) in [
+    ("hot and meat, or cheese, or a bun but sweet", "(hot and meat) or cheese or (bun and sweet)"),
+    ("meat, or cheese, or a hot bun but sweet", "meat or cheese or (hot and bun and sweet)"),
+    ("Meat. Or cheese, or a bun but sweet", "meat or cheese or (bun and sweet)"),
+    ("no hot meat, or cheese, or a bun", "(no hot meat) or cheese or bun"),
+    ("no meat, or hot cheese, or a bun", "(no meat) or hot cheese or bun"),
+    ("no meat, or cheese, or a hot bun", "(no meat) or cheese or hot bun"),
+    ("no meat, or cheese, or has a bun", "(no meat) or cheese or bun"),
+    ("no meat, or cheese or a bun", "(no meat) or cheese or bun"),
+    ("no meat, or cheese, layers, or a bun", "(no meat) or cheese or layers or bun"),
+    ("hot and either no meat, or cheese, or a bun", "hot and ((no meat) or cheese or bun)"),
+  ] {
+    expect heard(:sandwich, line) == heard(:sandwich, meant)
+  }
+}
+
 test "neither denies the middle of its list too" {
   expect reading(:sandwich, "bread that is neither hot, sweet{each("", ",")} nor wrapped")
     == "has bread and is not hot and is not sweet and is not wrapped"
