@@ -65,6 +65,9 @@
 - "Meat or cheese, or a filling" is a list of three, unless its first or last feature belongs to a
   longer alternative, as in "bread with meat or cheese, or a filling in a bun". "Meat, cheese, or a
   filling" is a list whatever phrase follows it.
+- A ", or" after a list's first item is part of the list only if the second item has one too, and the
+  first three items would be one list without that comma. So it divides the line in "no meat, or cheese
+  or a bun", and in "no hot meat, or cheese, or layers, or a bun".
 - A comma in a list stands for the next joining word, or for `and` if there's none, or if `with`,
   `without` or `either` comes first. It stands for `nor` only after the list's last denial, so
   "neither hot, sweet nor wrapped" excludes all three. A `neither` and its `nor`s are one condition.

@@ -114,6 +114,8 @@ apply to added clauses too.
 - A list of three or more single features means the same with or without a comma before its last
   `or`, as in `bread with meat, cheese, or a filling`. So does `A, B, or C`, or a longer list, if its
   items are phrases as in a plain list, as in `bread without meat, cheese, or a sweet filling`.
+- `A, or B, or C`, or a longer list, is one list wherever `A or B, or C` is. So in
+  `meat, or cheese, or a filling but not sweet`, none of the three may be sweet.
 - The first side of an `either` runs as far as its `or`, as in
   `edible and either bread and meat or a filling`. He refuses an `either` that's left with no `or`,
   as in `either bread with meat or a bun`, where `with` takes it.

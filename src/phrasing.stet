@@ -124,9 +124,16 @@ pub fn resolve_commas(edit line: List<Token>) {
 fn is_serial_comma(line: [Token], at: Size) -> Bool {
   require at < line.size
 
-  if line[at].words is not [",", "or"] or line[at].kind is :list_or { return false }
-  if ends_list_of_phrases(line, at) { return true }
+  if not is_comma_or(line, at) or line[at].kind is :list_or { return false }
 
+  ends_list_of_phrases(line, at)
+    or ends_list_of_features(line, at)
+    // In "A, or B, or C", the first ", or" is in the list if the second is.
+    or (is_comma_or(line, at + 2) and ends_list_of_features(line, at + 2))
+}
+
+// Whether this joint ends "A, B, or C", "A or B, or C" or "A, or B, or C", with single features.
+fn ends_list_of_features(line: [Token], at: Size) -> Bool {
   (first, middle, last) = (at - 3, at - 1, at + 1)
   if not [first, middle, last].all(item => is_feature(line, item)) { return false }
 
@@ -215,6 +222,7 @@ fn plain_list_separators(line: [Token], start: Size, kept: Set<Int>) -> List<Int
       [","] => false
       ["or"] => true
       [",", "or"] if found.size + commas.size > 0 and carries_list_on(line, start, at) => true
+      [",", "or"] if at == start + 1 and is_comma_or(line, at + 2) => true
       else => break
     }
 
@@ -228,7 +236,8 @@ fn plain_list_separators(line: [Token], start: Size, kept: Set<Int>) -> List<Int
     at = end
   }
 
-  found
+  // "A, or B" is no list unless a third item has joined it.
+  if found is [only] and is_comma_or(line, only) { [] } else { found }
 }
 
 fn follows_denial(line: [Token], at: Size) -> Bool {
@@ -308,5 +317,7 @@ fn starts_place(token: Token) -> Bool {
 fn separates_items(token: Token) -> Bool {
   token.kind is :joint(:tight_or | :loose_or) | :list_or and not token.words.has(";")
 }
+
+fn is_comma_or(line: [Token], at: Int) -> Bool { line.get(at)?.words is some([",", "or"]) }
 
 fn is_feature(line: [Token], at: Int) -> Bool { line.get(at)?.kind is some(:feature(_, _)) }

@@ -383,7 +383,6 @@ test "any other comma before an or still divides the line" {
   for (left, right) in [
     ("bread with meat", "cheese"),
     ("bread with meat", "cheese or a bun"),
-    ("bread with meat", "cheese, or a bun"),
     ("bread with hot meat, cheese", "in a bun"),
     ("bread with meat, some hot cheese", "a bun"),
     ("bread with meat, cheese in a bun", "a filling"),
@@ -405,7 +404,7 @@ test "any other comma before an or still divides the line" {
     == "(has bread and (has meat or has cheese)) or has a bun"
 }
 
-// A ", or" after just one feature still divides the line, as in "bread with meat, or cheese".
+// A ", or" after just one feature divides the line, unless the next feature has one after it too.
 type LongList = Alternatives where it.earlier.first() is some((_, :comma | :plain_or))
 
 test "a long list stays whole" (topic: Topic, alternatives: LongList, draw: u8) {
