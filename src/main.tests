@@ -470,3 +470,13 @@ test "an answer with a reason is refused, and his question stays open" with scen
     ("a sandwich: bread with a filling", "when it has bread and has a filling."),
   ])
 }
+
+test "a long hint is printed on one line" with scenarios {
+  with_program(() => {
+    input = "has a filling and is hot\nor it is handheld and has meat\nor it has bread and is sweet\nhint\n"
+    expect run_command("", input).stdout.contains(
+      "\n          [Try: or it is edible and has bread and has a filling and is handheld\n"
+        + "          That would settle 2 of the 12 cases against you.]\n\n"
+    )
+  })
+}
