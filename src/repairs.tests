@@ -103,7 +103,7 @@ fn pressed_case(topic: Topic, session: Session) -> Example {
     else panic("he has nothing left")
 }
 
-// Follows hints to the end of the exam, and checks each one.
+// Follows hints to the end of the exam, by pasting each as it's printed, and checks each one.
 fn expect_hints_to_finish(topic: Topic, line: Str, rulings: [(Int, Bool)]) {
   var session = Session.new(topic)
   var student = Student { topic, definition: read_back(topic, say(edit session, line)) }
@@ -117,9 +117,11 @@ fn expect_hints_to_finish(topic: Topic, line: Str, rulings: [(Int, Bool)]) {
     case = pressed_case(topic, session)
     before = student.misfits(student.definition)
     best = student.best_line(case)
-    hint = session.respond("hint")
+    printed = session.respond("hint").map(passage => passage.layout()).join("")
+    pasted = printed.lines()[0].cut_text("Try: ").1 else panic("he gave no hint")
+    expect pasted == best
 
-    student.definition = read_back(topic, say(edit session, best))
+    student.definition = read_back(topic, say(edit session, pasted))
     after = student.misfits(student.definition)
     expect before.has(case.name) and not after.has(case.name)
     expect after.all(name => before.has(name))
@@ -130,7 +132,8 @@ fn expect_hints_to_finish(topic: Topic, line: Str, rulings: [(Int, Bool)]) {
       "{before.size - after.size} of the {before.size} cases"
     }
 
-    expect hint == [:aside("Try: {best}\nThat would settle {settled} against you.")]
+    expect printed
+      == "          [Try: {best}\n          That would settle {settled} against you.]\n"
   }
 
   expect student.misfits(student.definition).is_empty()
