@@ -16,8 +16,8 @@
 5. My definition means what he reads back to me, and he never skips a word that he doesn't know.
    Typing his reading back gives the same definition.
 6. I can always finish: whatever I've ruled, some definition fits it.
-7. Typing a hint deals with the case at hand, settles just as many as it says, and never breaks a case
-   that I had right.
+7. Typing the rest of a hint's printed line after `Try: ` deals with the case at hand, settles just as
+   many as it says, and never breaks a case that I had right.
 8. Whatever I've ruled, following hints finishes the exam, unless my definition gets too deep.
 9. After an undo, my definition is exactly the one that I had before that amendment.
 10. An undo that's refused changes nothing.

@@ -63,6 +63,8 @@ typed what's left. Name it as you would in an added clause, denied or not: `drop
     Try: unless it has many layers and is not handheld
     That would settle 2 of the 5 cases against you.
 
+`Try: ` and the line to type are printed on one line, however long, so that you can paste it.
+
 The line is *safe*: it deals with the case that he's pressing, and breaks none that you have right,
 going by your rulings or else by his view. If any drop is safe, he picks the one that settles most.
 Otherwise he picks a clause of facts about that case, with `unless` if your definition admits it and
@@ -199,8 +201,8 @@ against his own view. The *record* is the list of your definitions and rulings, 
   what's left.
 - The rest of a hint: that it's for the case he's pressing, which clause wins, how ties go, and that
   its words are read as he meant them. A slow search tries each line on the whole cabinet, and then
-  follows the hints to the end of the exam. That he always finds a clause rests on the examples all
-  differing, and he'd panic if he didn't.
+  pastes the printed hints to the end of the exam. That he always finds a clause rests on the examples
+  all differing, and he'd panic if he didn't.
 - That he withholds a hint that's too deep, and how many hints the final position says that you took.
 - What he says to an undo, and that he then speaks just as if the slip had never been typed.
 - Counting how deeply a definition nests, which the proofs take as given.

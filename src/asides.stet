@@ -93,14 +93,14 @@ pub fn undone(topic: Topic, exam: Exam, raised: Example) -> Text {
   "Undone. {current_definition(topic, exam)}\nThe case at hand is {raised.name}."
 }
 
-pub fn suggestion(hint: Hint) -> Text {
+pub fn effect(hint: Hint) -> Text {
   settled = if hint.conflicts == 1 {
     "the last case"
   } else {
     "{hint.settled} of the {hint.conflicts} cases"
   }
 
-  "Try: {hint.repair.line()}\nThat would settle {settled} against you."
+  "That would settle {settled} against you."
 }
 
 // Lists each ruling with its example's features, which is what an amendment has to work with.

@@ -3,6 +3,7 @@ import ./definitions { Definition }
 import ./english
 import ./features { Feature }
 import ./inputs { Input }
+import ./page { Passage }
 import ./sessions { Session }
 
 fn heard(line: Str) -> Input { inputs.read(:sandwich, [], line) }
@@ -103,25 +104,25 @@ test "added clauses can't take a definition deeper than he can read" {
   expect read_back(edit session, "or cheese").ends_with(" or is sweet or has cheese.")
 }
 
-fn hint_after(line: Str) -> Text {
+fn hint_after(line: Str) -> Passage {
   var session = Session.new(:sandwich)
   _ = read_back(edit session, line)
   before = session.transcript()
-  [:aside(hint)] = session.respond("hint") else panic("he said nothing")
+  [hint] = session.respond("hint") else panic("he said nothing")
 
   // Only a line to try counts in the final position.
-  expect (session.transcript() != before) == hint.starts_with("Try: ")
+  expect (session.transcript() != before) == (hint is :hint(_, _))
   hint
 }
 
 test "he gives a hint that reaches the deepest level, and none that would pass it" {
   deep = "not ".repeat(98) + "(bread and bread)"
-  expect hint_after(deep).starts_with("Try: and it is edible\n")
+  expect hint_after(deep) is :hint("and it is edible", _)
   expect hint_after("not ".repeat(100) + "bread")
-    == "No small repair will do. Type a new definition."
+    == :aside("No small repair will do. Type a new definition.")
 
   // These are as deep as can be, but their hints go no deeper.
-  expect hint_after("{deep} and edible").starts_with("Try: and it has a filling\n")
+  expect hint_after("{deep} and edible") is :hint("and it has a filling", _)
   expect hint_after("{deep} and edible and filling and two slices and no layers and hot")
-    .starts_with(`Try: drop "is hot"`)
+    is :hint(`drop "is hot"`, _)
 }

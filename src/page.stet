@@ -4,18 +4,21 @@ import unicode/wrapping
 pub type Passage =
   | examiner(Text)
   | student(Text)
-  | aside(Text)  // This helps the player, and is no part of the dialogue.
+  | aside(Text)                     // This helps the player, and is no part of the dialogue.
+  | hint(line: Text, effect: Text)  // This aside's line may be pasted, so it's never wrapped.
   | heading(Text)
   | narration(Text)
 
 const page_width = 78
+const indent = "          "  // as wide as a speaker's label
 
 // Ends with a newline, so that printing it leaves a blank line.
 pub fn Passage.layout(self) -> Text {
   match self {
     :examiner(text) => hanging("EXAMINER: ", text)
     :student(text) => hanging("STUDENT:  ", text)
-    :aside(text) => hanging("          ", "[{text}]")
+    :aside(text) => hanging(indent, "[{text}]")
+    :hint(line, effect) => "{indent}[Try: {line}\n" + hanging(indent, "{effect}]")
     :heading(text) => "{text}\n{"-".repeat(text.size)}\n"
     :narration(text) => hanging("", text)
   }

@@ -106,7 +106,7 @@ pub fn Session.respond(edit self, line: Str) -> List<Passage> {
       and @dialogue.get((old @dialogue).size) is some(:student(speech))
       and @dialogue == old @dialogue + [:student(speech), :examiner(reply)]
   } else {
-    result.all(passage => passage is :aside(_))
+    result.all(passage => passage is :aside(_) | :hint(_, _))
       and if inputs.read(@topic, cabinets.of(@topic), line) returns input {
         input is :command(:undo) or (identical(@exam, old @exam) and @dialogue == old @dialogue)
       }
@@ -142,7 +142,7 @@ fn Session.hint(edit self) -> List<Passage> {
 
   if not @has_fresh_hint { @hints_taken += 1 }
   @has_fresh_hint = true
-  [:aside(asides.suggestion(hint))]
+  [:hint(hint.repair.line(), asides.effect(hint))]
 }
 
 fn Session.undo(edit self) -> List<Passage> {

@@ -367,7 +367,7 @@ fn expect_agreement(topic: Topic, steps: [Step]) {
         expect_refusal(edit session, "reverse")
       }
       :mumble => expect_refusal(edit session, "yes and no")
-      :hint => if session.respond("hint") is [:aside(hint)] and hint.starts_with("Try: ") {
+      :hint => if session.respond("hint") is [:hint(_, _)] {
         if not notebook.has_fresh_hint { notebook.hints += 1 }
         notebook.has_fresh_hint = true
       }
