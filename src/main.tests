@@ -480,3 +480,12 @@ test "a long hint is printed on one line" with scenarios {
     )
   })
 }
+
+test "cannot be eaten is read in a definition, a drop and a clause" with scenarios {
+  expect_replies(:sandwich, [
+    ("bread unless it cannot be eaten", "when it has bread, unless it is not edible."),
+    ("drop cannot be eaten", "when it has bread."),
+    ("unless it can't be eaten", "when it has bread, unless it is not edible."),
+    ("a filling that can not be eaten", "when it has a filling and is not edible."),
+  ])
+}
