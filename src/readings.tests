@@ -960,6 +960,28 @@ test "a feature that's named with can isn't optional, and doesn't hide one that 
   }
 }
 
+test "cannot denies a feature that's named with can just as is not does, wherever it stands" {
+  (topic, subject, ability, name) = each(
+    (Topic.sandwich, "it", "be eaten", "edible"),
+    (Topic.chair, "it", "be sat on", "sittable"),
+    (Topic.chair, "you", "sit on", "sittable"),
+  )
+  cannot = each("cannot", "can not", "Can't")
+  for before in "{list_openings}/drop/drop not/no/not/(".replace("X", "portable").split('/') {
+    for after in "{list_endings}/X/, X, or X/)".replace("X", "portable").split('/') {
+      for start in ["{before}", "{before} {subject}"] {
+        expect heard(topic, "{start} {cannot} {ability} {after}")
+          == heard(topic, "{start} is not {name} {after}")
+      }
+    }
+  }
+}
+
+test "he knows the word eaten only after can or cannot, and only of a sandwich" {
+  (topic, line) = each((Topic.sandwich, "must not be eaten"), (Topic.pet, "cannot be eaten"))
+  expect heard(topic, line) == :unclear(:bad_definition(:unknown_word("eaten")))
+}
+
 test "he doesn't find an owner in its own cage, or life in living in a house" {
   expect reading(:pet, "an animal that has its own cage") == "is an animal and is confined"
   expect reading(:pet, "an animal not living in a house") == "is an animal and is not in the house"
