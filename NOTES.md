@@ -81,6 +81,8 @@
 - Where "own" or "living" adds nothing, it's treated as "kept" is. It stops a denial, isn't plain after
   an "or", and doesn't start a phrase that an opening list shares.
 - "Can be" is refused anywhere in a definition, even in "something can be a chair if it has legs".
+- "Cannot be eaten" is read just as "is not edible" is, so its denial runs on: "cannot be eaten or
+  sweet" denies both.
 - An opening "no" starts a definition only if a feature comes next, or next inside a bracket, as in
   "no meat". So "no its not bread", "no (it has no bread)" and "no - sweet" are refused.
 - A pause may follow any verdict that the line opens with, and not just the longest, so "it is - not

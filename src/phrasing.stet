@@ -241,7 +241,9 @@ fn plain_list_separators(line: [Token], start: Size, kept: Set<Int>) -> List<Int
 }
 
 fn follows_denial(line: [Token], at: Size) -> Bool {
-  line.get(at - 1) is some(previous) and previous.words is ["no" | "not" | "lacks" | "lacking"]
+  line.get(at - 1) is some(previous)
+    and previous.kind is :negation
+    and previous.words.any(word => word is "no" | "not" | "lacks" | "lacking")
 }
 
 fn follows_verb(token: Token) -> Bool {

@@ -60,6 +60,10 @@ fn after_pause(spellings: Str, kinds: [Kind]) -> List<Phrase> {
 
 fn vocabulary(topic: Topic) -> List<Phrase> {
   var known = phrases(padding, [])
+  if topic is :sandwich {
+    known += phrases("can not be eaten", [:negation, :feature(:edible, true)])
+  }
+
   if topic is :pet {
     known += phrases("by a person/by a human/its own", [])
     for next_word in ["in", "at", "indoors"] {
