@@ -436,7 +436,7 @@ test "an undo never makes him forget a concession" with scenarios {
       ("an animal that has an owner", "Is a dairy cow a pet?"),
       ("tame", "Is a husband a pet?"),
       ("no", "A husband is not a pet."),
-      ("undo", "[There is nothing to undo.]"),
+      ("undo", "[You have ruled since your last amendment, so it can't be undone.]"),
     ],
     ending: "a pet when it is tame. The student has granted: * A husband is not a pet.",
   )
@@ -487,5 +487,31 @@ test "cannot be eaten is read in a definition, a drop and a clause" with scenari
     ("drop cannot be eaten", "when it has bread."),
     ("unless it can't be eaten", "when it has bread, unless it is not edible."),
     ("a filling that can not be eaten", "when it has a filling and is not edible."),
+  ])
+}
+
+test "he says when a ruling is what stops an undo" with scenarios {
+  ruled = "[You have ruled since your last amendment, so it can't be undone.]"
+  expect_replies(:chair, [
+    ("four legs and a back", "Is a horse a chair?"),
+    ("it must have a back", "Is a horse a chair?"),
+    ("no", "It will have to be amended."),
+    ("undo", "{ruled} EXAMINER:"),
+    ("and it is furniture", "Is a park bench a chair?"),
+    ("undo", "[Undone. A thing is a chair when it has a back."),
+    ("undo", "{ruled} ON THE"),
+  ])
+  expect_replies(:chair, [
+    ("four legs and a back", "Is a horse a chair?"),
+    ("no", "It will have to be amended."),
+    ("undo", "[There is nothing to undo.]"),
+    ("drop back", "I ask again: is a horse a chair?"),
+    ("undo", "[Undone."),
+    ("undo", "[There is nothing to undo.]"),
+    ("reverse", "So a horse is a chair after all."),
+    ("undo", "[There is nothing to undo.]"),
+    ("and it is furniture", "I ask again: is a horse a chair?"),
+    ("a horse is a chair", "So you stand by it"),
+    ("undo", "{ruled} ON THE"),
   ])
 }
