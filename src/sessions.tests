@@ -249,6 +249,20 @@ fn expect_undo(edit session: Session, edit notebook: Notebook, earlier: Notebook
   expect prompt.contains("Type yes, no") == (notebook.just_ruled_on != pressed.name)
 }
 
+// Any attempt but the first is an amendment that still stands, so only a ruling can be in its way.
+fn expect_refused_undo(edit session: Session, notebook: Notebook) {
+  reason = if notebook.attempts > 1 {
+    expect notebook.just_ruled_on is not none
+    "You have ruled since your last amendment, so it can't be undone."
+  } else {
+    "There is nothing to undo."
+  }
+
+  before = copy session
+  expect session.respond("undo") == [:aside(reason)]
+  expect session == before
+}
+
 // What he says after "a thing is" admits the same examples as the notebook does.
 fn expect_thesis(topic: Topic, notebook: Notebook, said: Text?) {
   thesis = said else panic("he read nothing back")
@@ -375,7 +389,7 @@ fn expect_agreement(topic: Topic, steps: [Step]) {
         expect_undo(edit session, edit notebook, earlier)
         asked = question
       } else {
-        expect_refusal(edit session, "undo")
+        expect_refused_undo(edit session, notebook)
       }
     }
 
@@ -407,6 +421,11 @@ test "a hint counts again only after a definition, a ruling or an undo" {
   between = each(Step.mumble, Step.reverse, Step.add(:also, 0), Step.answer(false), Step.undo)
   expect_agreement(:chair, [Step.hint, :hint, between, :hint, :reverse, :hint, :hint])
   expect_agreement(:chair, [Step.hint, between, :undo, :hint, between, :hint, :undo, :hint])
+}
+
+test "he and the notebook agree on an undo after any three amendments, rulings and undos" {
+  steps = [Step.add(:also, 2), :answer(false), :reverse, :undo]
+  expect_agreement(:chair, [each(steps), each(steps), each(steps), :undo])
 }
 
 type Turn = define(u8) | answer(Bool)
