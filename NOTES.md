@@ -1,11 +1,7 @@
 # Notes
 
 ## Open questions about the spec
-- **What should `undo` do if I've ruled since my latest amendment?** Going back to just before the
-  amendment would forget that ruling, against rule 3. So he says "There is nothing to undo." He could
-  take back the amendment alone, but then my "No." would be printed under a question that it didn't
-  answer, unless the later speeches were rewritten. He treats every ruling alike, though he could let
-  an undo strike one that only repeats an earlier ruling.
+None.
 
 ## Rules that must always hold
 1. Every case that he raises really conflicts with my definition: it goes against my own ruling on
@@ -107,8 +103,7 @@
 - Asking for a hint again before the next definition, ruling or undo counts only once. A clause or a
   drop is a definition, a reversal or a repeated ruling is a ruling, and a line that he refuses is none
   of them, even if it's `undo`.
-- An undo never goes back past a ruling, even a reversal or a repeated one. Commands and lines that he
-  refuses don't get in its way.
+- A reversal stops an undo, as any ruling does. Commands and lines that he refuses don't get in its way.
 - Retyping the definition that I already hold is an amendment, and takes an undo of its own.
 - He cites a ruling as a precedent if its example differs from the case at hand in at most two features.
 - The exam ends as soon as he has nothing left. The end of the input counts as `quit`. So does

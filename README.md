@@ -81,8 +81,11 @@ The exam goes back to where it stood just before you typed it:
 
 The amendment and his reply leave the dialogue, and it no longer counts as an attempt, or as something
 that you've tried. Hints that you took still count, and the next is a new one. Another `undo` takes
-back the amendment before that, as far as your first definition or your latest ruling. Then he says
-`There is nothing to undo.` He never forgets a concession, so undo a slip before you answer him.
+back the amendment before that.
+
+An undo never goes back past a ruling, even a repeated one, so undo a slip before you answer him. If a
+ruling is in the way, he says `You have ruled since your last amendment, so it can't be undone.` If you
+have no amendment left, he says `There is nothing to undo.`, whether or not you've ruled.
 
 ## How he reads
 English can't always settle what you meant, so he reads by fixed rules, and brackets settle any
@@ -204,7 +207,8 @@ against his own view. The *record* is the list of your definitions and rulings, 
   pastes the printed hints to the end of the exam. That he always finds a clause rests on the examples
   all differing, and he'd panic if he didn't.
 - That he withholds a hint that's too deep, and how many hints the final position says that you took.
-- What he says to an undo, and that he then speaks just as if the slip had never been typed.
+- What he says to an undo, including why he refuses one, and that after an undo he speaks just as if
+  the slip had never been typed.
 - Counting how deeply a definition nests, which the proofs take as given.
 - Putting his choices and the record into sentences, and printing them. Generated sittings are
   compared with a notebook that's kept separately, for the case that he asks about, his reasons and

@@ -89,6 +89,15 @@ pub const no_position = "You have no position yet."
 pub const no_small_repair = "No small repair will do. Type a new definition."
 pub const nothing_to_undo = "There is nothing to undo."
 
+// Why the exam refused an undo. Only a ruling can keep an amendment on the record.
+pub fn undo_refusal(exam: Exam) -> Text {
+  if exam.is_amended() {
+    "You have ruled since your last amendment, so it can't be undone."
+  } else {
+    nothing_to_undo
+  }
+}
+
 pub fn undone(topic: Topic, exam: Exam, raised: Example) -> Text {
   "Undone. {current_definition(topic, exam)}\nThe case at hand is {raised.name}."
 }

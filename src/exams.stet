@@ -165,6 +165,9 @@ pub fn Exam.hear(edit self, statement: Statement) -> Move? {
   move
 }
 
+// Whether there's an amendment that hasn't been undone.
+pub fn Exam.is_amended(self) -> Bool { @moves.count(move => move is :define(_)) > 1 }
+
 // The last move is a definition, and isn't the first one.
 pub spec fn ends_in_amendment(moves: [Move]) -> Bool {
   moves.last() is some(:define(_)) and last_definition(moves[..moves.size - 1]) is not none

@@ -147,7 +147,7 @@ fn Session.hint(edit self) -> List<Passage> {
 
 fn Session.undo(edit self) -> List<Passage> {
   edit exam = @exam else return [:aside(asides.nothing_to_undo)]
-  if not exam.undo() { return [:aside(asides.nothing_to_undo)] }
+  if not exam.undo() { return [:aside(asides.undo_refusal(exam))] }
 
   @dialogue.truncate(@dialogue.size - 2)  // The amendment goes, and so does his reply.
   @has_fresh_hint = false
