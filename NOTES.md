@@ -1,7 +1,9 @@
 # Notes
 
 ## Open questions about the spec
-None.
+- **Should the dialogue have my own words for every answer?** One of the owner's cases prints `it isn't`
+  as "It isn't.", though no ticket gives a rule. So an answer that's a sentence is printed as I typed
+  it, while `y`, `of course not` and the like are printed as "Yes." or "No."
 
 ## Rules that must always hold
 1. Every case that he raises really conflicts with my definition: it goes against my own ruling on

@@ -70,6 +70,12 @@ pub fn read(topic: Topic, cabinet: [Example], typed: Str) -> Input {
   read_definition(topic, line)
 }
 
+// Whether the line is just a yes or a no, such as "n" or "of course", and not a sentence.
+pub fn is_yes_or_no(typed: Str) -> Bool {
+  whole = words.split(typed).join(" ")
+  assents.split('/').has(whole) or denials.split('/').has(whole)
+}
+
 // Whether what follows an opening "no" explains it, and isn't a feature that it denies.
 fn is_reason(topic: Topic, rest: [Text], typed: Str) -> Bool {
   if words.has_dash_after(typed, "no") { return true }

@@ -191,9 +191,10 @@ fn prompt(exam: Exam) -> List<Passage> {
 // The student's own words, tidied for print.
 fn spoken(statement: Statement, line: Str) -> Text {
   match statement {
-    :answer(counts) => if counts { "Yes." } else { "No." }
+    :answer(counts) if inputs.is_yes_or_no(line) => if counts { "Yes." } else { "No." }
     :reversal => "I reverse my ruling."
-    :definition(_) | :extension(_, _) | :drop(_) | :ruling(_, _) => english.sentence(line)
+    :definition(_) | :extension(_, _) | :drop(_) | :answer(_) | :ruling(_, _) =>
+      english.sentence(line)
   }
 }
 

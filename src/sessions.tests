@@ -474,6 +474,20 @@ test "he remembers truly what each of them has said" (topic: Topic, turns: List<
     == (tried.size > 1)
 }
 
+test "the dialogue has my own words for an answer that's a sentence, and otherwise yes or no" {
+  (line, printed) = each(
+    ("it isn't", "It isn't."),
+    ("yes, it's a chair!", "Yes, it's a chair!"),
+    ("n", "No."),
+    ("Of course!", "Yes."),
+    ("certainly not", "No."),
+  )
+  var session = Session.new(:chair)
+  _ = reply_to(edit session, "four legs and a back")
+  _ = reply_to(edit session, line)
+  expect session.transcript().last_where(passage => passage is :student(_)) == :student(printed)
+}
+
 test "no line makes him panic" (topic: Topic, lines: List<Text>) {
   var session = Session.new(topic)
   for line in lines { _ = session.respond(line).map(passage => passage.layout()) }
