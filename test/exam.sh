@@ -82,3 +82,24 @@ expect_text 'The student took 2000 hints.'
 [ "$(grep -c '^STUDENT' out)" = 1 ]
 expect_text 'There is nothing to undo.'
 expect_text 'and has bread and is hot. Result: adjourned.'
+
+# A very long reason, and very long lists with a comma before an "or".
+{
+  printf "It isn't a sandwich - "
+  yes 'no bread and' | head -n 100000 | tr '\n' ' '
+  printf 'hot\nbread with no '
+  yes 'meat, or' | head -n 100000 | tr '\n' ' '
+  printf 'cheese but not sweet\nbread without meat, '
+  yes 'hot' | head -n 100000 | tr '\n' ' '
+  echo 'cheese, or a sweet filling'
+} > in
+"$PROGRAM" < in > out
+expect_text 'One thing at a time'
+expect_text 'or has meat or has cheese) and is not sweet.'
+expect_text '(it has meat or (is hot and has cheese) or (is sweet and has a filling)).'
+expect_text 'After 2 attempts'
+
+# A ruling stops each of very many undos.
+{ yes filling | head -n 2000; echo no; yes undo | head -n 2000; } > in
+"$PROGRAM" < in > out
+[ "$(grep -c 'You have ruled since your last amendment' out)" = 2000 ]
