@@ -49,6 +49,7 @@
   meat" goes the same way. But "either" always keeps its "or".
 - Only a "with" or a bracket straight after "either" shares its "or", as in "either with meat or with
   cheese". A later "with" takes the "or", so he asks for brackets unless another is left for "either".
+  It takes a whole list, commas and all, so he asks about "either bread with meat, or cheese, or a bun".
 - "Without" doesn't deny an alternative that has its own "with" or denial. "A seat without arms or
   without wheels" is a seat that lacks one or the other.
 - "Human" is a whole phrase if a denial wouldn't run on from it. It's alone at the start, or after a
@@ -75,7 +76,7 @@
   a level. A deeper one is refused, even if it's built by adding clauses, and so is a line with more
   than 100 brackets open at once.
 - A line that he can't use changes nothing, and stays out of the dialogue. That includes a ruling
-  before the first definition, and a yes or no with anything but the verdict after it.
+  before the first definition, and the word "yes" or "no" with a reason after it.
 - Where "own" or "living" adds nothing, it's treated as "kept" is. It stops a denial, isn't plain after
   an "or", and doesn't start a phrase that an opening list shares.
 - "Can be" is refused anywhere in a definition, even in "something can be a chair if it has legs".
@@ -85,7 +86,7 @@
   "no meat". So "no its not bread", "no (it has no bread)" and "no - sweet" are refused.
 - A pause may follow any verdict that the line opens with, and not just the longest, so "it is - not
   alive" is refused. Quotation marks don't hide a verdict, and a bracket or a question mark after the
-  pause counts as a word.
+  pause counts as a word. "It is the chair" isn't a verdict, though alone it's a ruling.
 - A ruling may stop at "is" or "is not", as in "it is", but "it is a" is unfinished and is refused.
 - Just after a concession he wants an amendment, and doesn't take a bare yes or no as a ruling.
 - `reverse` applies to the ruling that he's holding against you, or else to one that you've just given.
