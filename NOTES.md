@@ -1,10 +1,5 @@
 # Notes
 
-## Open questions about the spec
-- **Should the dialogue have my own words for every answer?** One of the owner's cases prints `it isn't`
-  as "It isn't.", though no ticket gives a rule. So an answer that's a sentence is printed as I typed
-  it, while `y`, `of course not` and the like are printed as "Yes." or "No."
-
 ## Rules that must always hold
 1. Every case that he raises really conflicts with my definition: it goes against my own ruling on
    that case or, if I've given none, against the view in his cabinet.
@@ -88,6 +83,8 @@
   alive" is refused. Quotation marks don't hide a verdict, and a bracket or a question mark after the
   pause counts as a word. "It is the chair" isn't a verdict, though alone it's a ruling.
 - A ruling may stop at "is" or "is not", as in "it is", but "it is a" is unfinished and is refused.
+- In the dialogue, an answer that's a sentence is printed as I typed it, and the others, such as `y` and
+  `of course not`, as "Yes." or "No."
 - Just after a concession he wants an amendment, and doesn't take a bare yes or no as a ruling.
 - `reverse` applies to the ruling that he's holding against you, or else to one that you've just given.
 - A drop is an amendment. He answers as if what's left had been typed, it counts as an attempt, and
