@@ -106,6 +106,18 @@ test "a student who says nothing is given no position" with scenarios {
   with_program(() => { expect sit("", "").ends_with("that I have never refuted.") })
 }
 
+test "commands work before the first definition, and nothing is read after I give up"
+    with scenarios {
+  with_program(() => {
+    expect sit("", "features\n\nposition\nno\ni give up\nbread\n").ends_with(
+      "is sweet, has meat, has cheese.] [You have no position yet.] [Type a definition that joins"
+        + " features by and, or, not and unless, such as: bread and (meat or cheese) unless sweet"
+        + " Or type help.] EXAMINER: No definition at all. It is the one position that I have never"
+        + " refuted."
+    )
+  })
+}
+
 test "the command line chooses the topic" with scenarios {
   topic = each(Topic.all)
   with_program(() => {
@@ -114,7 +126,10 @@ test "the command line chooses the topic" with scenarios {
 }
 
 test "an unknown topic is refused" with scenarios {
-  with_program(() => { expect run_command("justice").exit_code == 2 })
+  with_program(() => {
+    result = run_command("justice")
+    expect result.exit_code == 2 and result.stdout == "" and result.stderr.contains("TOPIC")
+  })
 }
 
 // Types the lines, and looks for what he says to each of them, in order. The printed dialogue has
@@ -128,6 +143,58 @@ fn expect_replies(topic: Topic, turns: [(Str, Str)], ending: Str = "Result: ") {
       rest = rest.cut_text(reply).1 else panic("after \"{line}\", expected: {reply}")
     }
   })
+}
+
+test "he says what's wrong with each line that he refuses" with scenarios {
+  too_deep = "[That is nested too deeply, even for a philosopher.]"
+  expect_replies(
+    :sandwich,
+    [
+      ("bread and (meat", "[One of those brackets has no partner.]"),
+      ("bread and", "[A feature is missing from that definition. Type features for a list.]"),
+      ("either bread with meat, or cheese, or a bun", `[Which "or" goes with that "either"?`),
+      ("bread", "Is a wallet"),
+      ("reverse", "[No ruling of yours is under discussion.]"),
+      (
+        "pizza is a sandwich",
+        "[He has no example by that name. Call it exactly what he called it.]",
+      ),
+      ("{"(".repeat(101)}hot{")".repeat(101)}", too_deep),
+      ("exit", "ON THE SANDWICH"),
+    ],
+    ending: "The student holds that a thing is a sandwich when it has bread. Result: adjourned.",
+  )
+  expect_replies(:sandwich, [
+    ("{"not ".repeat(100)}bread", "Is a wallet"),
+    ("hint", "[No small repair will do. Type a new definition.]"),
+    ("unless hot", too_deep),
+    ("n", "A wallet between two slices of rye is not a sandwich."),
+  ])
+}
+
+test "an exam can be won by biting bullets, however I say yes" with scenarios {
+  expect_replies(
+    :pet,
+    [
+      ("animal and for company", "Is a husband a pet?"),
+      ("y", "A husband is a pet."),
+      ("Of course!", "A stuffed parrot is a pet."),
+    ],
+    ending: "* A husband is a pet. * A stuffed parrot is a pet. Result: passed, with 2 bullets bitten.",
+  )
+  expect_replies(
+    :chair,
+    [
+      ("for sitting and a back", "Is a toilet a chair?"),
+      ("obviously", "A toilet is a chair."),
+      ("it's a chair", "A rocking horse is a chair."),
+      ("Y", "A park bench is a chair."),
+      ("obviously", "A sofa is a chair."),
+      ("it's a chair", "A driver's seat is a chair."),
+    ],
+    ending: "Result: passed, with 5 bullets bitten. The position is perfectly consistent, and nobody"
+      + " else will ever hold it. A career in philosophy is indicated.",
+  )
 }
 
 test "he raises the right cases against a definition with a keeper" with scenarios {
@@ -198,6 +265,26 @@ test "he raises the right cases against a definition with a plain list" with sce
     ("bread that has meat or a bun that has cheese", "since it has no meat and has no bun."),
     ("it has no meat or has cheese", "since it has meat and has no cheese."),
     ("bread and either not hot or sweet", "since it is hot and is not sweet."),
+  ])
+}
+
+test "he reads back where each list starts and stops" with scenarios {
+  expect_replies(:sandwich, [
+    (
+      "bread that is neither hot, sweet nor wrapped",
+      "when it has bread and is not hot and is not sweet and is not wrapped.",
+    ),
+    (
+      "no hot meat, or cheese, or layers, or a bun",
+      "when it is not such that (it is hot and has meat) or has cheese or has many layers or has a bun.",
+    ),
+    ("no meat, or cheese or a bun", "when it has no meat or has cheese or has a bun."),
+    (
+      "either hot or no meat or cheese",
+      "it is hot or is not such that (it has meat or has cheese).",
+    ),
+    ("bread without meat or without cheese", "it has bread and (has no meat or has no cheese)."),
+    ("meat or cheese, in a bun", "when it (has meat or has cheese) and has a bun."),
   ])
 }
 
@@ -468,6 +555,20 @@ test "an answer with a reason is refused, and his question stays open" with scen
     ("it is not (hot or sweet)", "when it is not such that (it is hot or is sweet)."),
     ("it is open-faced", "when it is open-faced."),
     ("a sandwich: bread with a filling", "when it has bread and has a filling."),
+  ])
+}
+
+test "he tells an answer with a reason from a ruling and from a definition" with scenarios {
+  refusal = "[One thing at a time: type just yes, just no, or just a definition.]"
+  expect_replies(:chair, [
+    ("four legs and a back", "Is a horse a chair?"),
+    ("No - alive", refusal),
+    ("no (it's alive)", refusal),
+    (`"It is" - alive`, refusal),
+    ("That is a chair.", "[He has no example by that name."),
+    ("it is -- not a chair", "A horse is not a chair."),
+    ("No-arms", "Now a thing is a chair when it has no arms."),
+    ("Anything with a back is a chair", "Now a thing is a chair when it has a back."),
   ])
 }
 
