@@ -1,5 +1,6 @@
 // Reads a definition. From the loosest to the tightest, its parts are joined by "unless", ", or",
 // ", and", "or" and "and".
+import ./ambiguities
 import ./definitions { Definition, conjunction, disjunction, max_levels }
 import ./features { Topic }
 import ./phrasing
@@ -37,11 +38,11 @@ pub fn parse_clause(topic: Topic, line: [Text]) -> Definition {
 
 fn read_tokens(topic: Topic, line: [Text]) -> List<Token> {
   var found = tokens.read(topic, line) catch e { fail Problem.unknown_word(e.word) }
-  if phrasing.has_optional_feature(line) { fail Problem.optional_feature }
+  if ambiguities.has_optional_feature(line) { fail Problem.optional_feature }
+  if ambiguities.has_unclear_human(found) { fail Problem.unclear_human }
 
   phrasing.spell_out_nors(edit found)
   phrasing.resolve_commas(edit found)
-  if phrasing.has_unclear_human(found) { fail Problem.unclear_human }
 
   // "Either" keeps the "or" that it has when the line is read with no plain lists.
   var parser = Parser { tokens: found }

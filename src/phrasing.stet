@@ -10,7 +10,7 @@ pub fn continues_phrase(token: Token) -> Bool {
     and token.words is not ["between" | "for" | "at" | "made" | "designed" | "kept", ..]
 }
 
-fn ends_phrase(line: [Token], at: Size) -> Bool {
+pub fn ends_phrase(line: [Token], at: Size) -> Bool {
   not (line.get(at + 1) is some(next) and continues_phrase(next))
 }
 
@@ -19,52 +19,6 @@ fn ends_phrase(line: [Token], at: Size) -> Bool {
 pub fn has_own_sign(line: [Token], at: Int) -> Bool {
   token = line.get(at) else return false
   token.kind is :negation or token.words is ["with" | "without"]
-}
-
-// Whether the line says what a thing may be or have, without saying that it must.
-pub fn has_optional_feature(line: [Text]) -> Bool {
-  for at in 0..line.size {
-    match line[at..] {
-      ["can", "be", "eaten", ..] | ["can", "be", "sat", "on", ..] => {}
-      ["can", "have" | "be", ..] | ["not", "have", "to", ..] => return true
-      else => {}
-    }
-  }
-
-  false
-}
-
-// Whether the line mentions a human who might not be the thing that's being defined.
-pub fn has_unclear_human(line: [Token]) -> Bool {
-  for at, token in line {
-    if token.kind is :feature(:human, true) and not describes_thing(line, at) { return true }
-  }
-
-  false
-}
-
-// Whether this feature is a whole phrase, alone or after "is", "be" or "not".
-fn describes_thing(line: [Token], at: Size) -> Bool {
-  require at < line.size
-
-  if not ends_phrase(line, at) { return false }
-
-  if line[at].padding.last_where(word => not is_article(word)) is some(word) {
-    return word is "is" | "be"
-  }
-
-  if line.get(at - 1) is some(previous) {
-    if previous.words is ["not"] { return true }
-    if not is_joining(previous) { return false }
-  }
-
-  // The subject of a verb isn't alone, as in "unless a person has it".
-  line[at].rest is not ["is" | "are" | "has" | "have" | "does" | "do" | "can" | "must", ..]
-}
-
-fn is_joining(token: Token) -> Bool {
-  token.kind is :joint(_) | :unless | :open
-    or token.words.last() is some("either" | "neither" | "nor")
 }
 
 const nor: List<Text> = ["nor"]
