@@ -1,8 +1,10 @@
 // Reads a definition. From the loosest to the tightest, its parts are joined by "unless", ", or",
 // ", and", "or" and "and".
 import ./ambiguities
+import ./commas
 import ./definitions { Definition, conjunction, disjunction, max_levels }
 import ./features { Topic }
+import ./lists
 import ./phrasing
 import ./tokens { Joint, Kind, Token }
 
@@ -27,7 +29,7 @@ type Parser {
 
 pub fn parse(topic: Topic, line: [Text]) -> Definition {
   var found = read_tokens(topic, line)
-  phrasing.bracket_opening_list(edit found)
+  lists.bracket_opening_list(edit found)
   parse_tokens(found)
 }
 
@@ -41,13 +43,13 @@ fn read_tokens(topic: Topic, line: [Text]) -> List<Token> {
   if ambiguities.has_optional_feature(line) { fail Problem.optional_feature }
   if ambiguities.has_unclear_human(found) { fail Problem.unclear_human }
 
-  phrasing.spell_out_nors(edit found)
-  phrasing.resolve_commas(edit found)
+  commas.spell_out_nors(edit found)
+  commas.resolve_commas(edit found)
 
   // "Either" keeps the "or" that it has when the line is read with no plain lists.
   var parser = Parser { tokens: found }
   if line.has("either") { _ = parser.whole_line() }
-  phrasing.mark_plain_lists(edit found, copy parser.kept_from)
+  lists.mark_plain_lists(edit found, copy parser.kept_from)
   found
 }
 
