@@ -1,11 +1,10 @@
 // Works out which joining word each comma stands for.
-import ./lists
 import ./tokens { Joint, Token }
 
 const nor: List<Text> = ["nor"]
 
 // Reads "neither hot, sweet nor wrapped" as "neither hot nor sweet nor wrapped".
-pub fn spell_out_nors(edit line: List<Token>) {
+pub fn resolve_nors(edit line: List<Token>) {
   commas = commas_for_nor(line)
   typed = replace(edit line, [])
   for at, token in take typed {
@@ -38,13 +37,21 @@ fn commas_for_nor(line: [Token]) -> Set<Int> {
   found
 }
 
-// A comma in a list stands for the next joining word, as in "hot, sweet or wrapped".
-pub fn resolve_commas(edit line: List<Token>) {
+// Resolves just the commas that stand for "and". No list of alternatives can change those.
+pub fn resolve_ands(edit line: List<Token>) {
+  resolve_where(edit line, joint => joint is :tight_and)
+}
+
+// Resolves every comma that's left. One before a plain list looks past it, as it does past a
+// bracket.
+pub fn resolve_rest(edit line: List<Token>) { resolve_where(edit line, _ => true) }
+
+// A comma stands for the next joining word, as in "hot, sweet or wrapped".
+fn resolve_where(edit line: List<Token>, is_wanted: fn(Joint) -> Bool) {
   var next = Joint.tight_and, outer = List<Joint>()
   for at in reverse 0..line.size {
-    if lists.is_serial_comma(line, at) { line[at].kind = :joint(:tight_or) }
     match line[at].kind {
-      :comma => line[at].kind = :joint(next)
+      :comma => if is_wanted(next) { line[at].kind = :joint(next) }
       :joint(joint) => next = joint
       :either | :unless => next = :tight_and
       :close => outer.push(replace(edit next, :tight_and))

@@ -1,14 +1,20 @@
 // Finds the alternatives that belong together as a list.
-import ./commas
 import ./phrasing { continues_phrase, ends_phrase, is_feature, phrase_end, phrase_start }
 import ./tokens { Token }
 import ./words { is_article }
 
+// Makes a plain "or" of each ", or" that's in a list, so that it doesn't divide the line.
+pub fn mark_serial_commas(edit line: List<Token>) {
+  for at in 0..line.size {
+    if is_serial_comma(line, at) { line[at].kind = :joint(:tight_or) }
+  }
+}
+
 // Whether this is the ", or" in a list of three or more single features or phrases.
-pub fn is_serial_comma(line: [Token], at: Size) -> Bool {
+fn is_serial_comma(line: [Token], at: Size) -> Bool {
   require at < line.size
 
-  if not is_comma_or(line, at) or line[at].kind is :list_or { return false }
+  if not is_comma_or(line, at) { return false }
 
   ends_list_of_phrases(line, at)
     or ends_list_of_features(line, at)
@@ -53,11 +59,9 @@ fn is_whole_alternative(line: [Token], at: Size) -> Bool {
   not next.starts_term() and next is not :joint(:tight_and)
 }
 
-// Makes one term of each plain list, as in "no back or arms" and "has a back or arms". The line's
-// commas have been resolved. The first "or" from each of the places in `kept_from` goes with an
-// "either", and is in no list.
-pub fn mark_plain_lists(edit line: List<Token>, kept_from: Set<Int>) {
-  kept = next_ors(line, kept_from)
+// Makes one term of each plain list, as in "no back or arms" and "has a back or arms". The "or"s
+// that are `kept` go with an "either", and are in no list.
+pub fn mark_plain_lists(edit line: List<Token>, kept: Set<Int>) {
   var separators = Set<Int>(), starts = Set<Int>()
   for start in 0..line.size {
     found = plain_list_separators(line, start, kept)
@@ -67,29 +71,8 @@ pub fn mark_plain_lists(edit line: List<Token>, kept_from: Set<Int>) {
 
   for at, edit token in line {
     token.starts_list = starts.has(at)
-    if separators.has(at) {
-      token.kind = :list_or
-    } else if token.words is [","] {
-      token.kind = :comma
-    }
+    if separators.has(at) { token.kind = :list_or }
   }
-
-  // The other commas look past a plain list for their joining word, as they do past a bracket.
-  commas.resolve_commas(edit line)
-}
-
-// Finds the first "or" at or after each of these places.
-fn next_ors(line: [Token], places: Set<Int>) -> Set<Int> {
-  var found = Set<Int>(), is_looking = false
-  for at, token in line {
-    if places.has(at) { is_looking = true }
-    if is_looking and token.words.has("or") {
-      found.add(at)
-      is_looking = false
-    }
-  }
-
-  found
 }
 
 // Finds the commas and the "or"s of the plain list that starts here, if one does.

@@ -38,19 +38,43 @@ pub fn parse_clause(topic: Topic, line: [Text]) -> Definition {
   parse_tokens(read_tokens(topic, line))
 }
 
+// Finds the tokens, and settles what each comma and each "or" joins. The order matters, since each
+// pass relies on those before it, but none takes back a comma that an earlier one has resolved.
 fn read_tokens(topic: Topic, line: [Text]) -> List<Token> {
   var found = tokens.read(topic, line) catch e { fail Problem.unknown_word(e.word) }
   if ambiguities.has_optional_feature(line) { fail Problem.optional_feature }
   if ambiguities.has_unclear_human(found) { fail Problem.unclear_human }
 
-  commas.spell_out_nors(edit found)
-  commas.resolve_commas(edit found)
+  // An "and" ends a list, so the commas that stand for one have to be known before the lists are.
+  commas.resolve_nors(edit found)
+  commas.resolve_ands(edit found)
 
-  // "Either" keeps the "or" that it has when the line is read with no plain lists.
-  var parser = Parser { tokens: found }
-  if line.has("either") { _ = parser.whole_line() }
-  lists.mark_plain_lists(edit found, copy parser.kept_from)
+  lists.mark_serial_commas(edit found)
+  kept = if line.has("either") { ors_kept_by_either(found) } else { Set<Int>() }
+  lists.mark_plain_lists(edit found, kept)
+
+  // What any other comma stands for depends on which "or"s the lists have taken.
+  commas.resolve_rest(edit found)
   found
+}
+
+// Each "either" keeps the "or" that it has when the line is read with no plain lists, so this makes
+// a trial reading of a copy. Returns the places of those "or"s.
+fn ors_kept_by_either(take trial: List<Token>) -> Set<Int> {
+  commas.resolve_rest(edit trial)
+  var parser = Parser { tokens: trial }
+  _ = parser.whole_line()
+
+  var kept = Set<Int>(), is_looking = false
+  for at, token in trial {
+    if parser.kept_from.has(at) { is_looking = true }
+    if is_looking and token.words.has("or") {
+      kept.add(at)
+      is_looking = false
+    }
+  }
+
+  kept
 }
 
 fn parse_tokens(found: [Token]) -> Definition {
