@@ -10,44 +10,42 @@ pub fn mark_serial_commas(edit line: List<Token>) {
   }
 }
 
-// Whether this is the ", or" in a list of three or more single features or phrases.
+// Whether this is a ", or" in a list of three or more items. Any other one divides the line.
 fn is_serial_comma(line: [Token], at: Size) -> Bool {
-  require at < line.size
-
   if not is_comma_or(line, at) { return false }
 
-  ends_list_of_phrases(line, at)
-    or ends_list_of_features(line, at)
-    // In "A, or B, or C", the first ", or" is in the list if the second is.
-    or (is_comma_or(line, at + 2) and ends_list_of_features(line, at + 2))
+  // The first ", or" of "A, or B, or C" has only one item before it, so it goes by the second.
+  after_next_item = phrase_end(line, at + 1)
+  joins_third_item(line, at) or joins_third_item(line, after_next_item)
 }
 
-// Whether this joint ends "A, B, or C", "A or B, or C" or "A, or B, or C", with single features.
-fn ends_list_of_features(line: [Token], at: Size) -> Bool {
-  (first, middle, last) = (at - 3, at - 1, at + 1)
-  if not [first, middle, last].all(item => is_feature(line, item)) { return false }
+// Whether this is the ", or" before C in "A, B, or C", "A or B, or C" or "A, or B, or C".
+fn joins_third_item(line: [Token], comma_or: Size) -> Bool {
+  if not is_comma_or(line, comma_or) { return false }
 
-  separator = line[first + 1]
-  if separator.kind is :comma {
-    // A list may start after "a filling of" or at "for food", but not in the middle of "hot meat".
-    is_first_compound = is_feature(line, first - 1)
-      and line[first].padding.is_empty()
-      and continues_phrase(line[first])
-    return not is_first_compound and ends_phrase(line, last)
-  }
+  // These are the places of A's last feature, what comes after it, and the starts of B and C.
+  second = phrase_start(line, comma_or) else return false
+  separator = second - 1
+  (first, third) = (separator - 1, comma_or + 1)
+  if not (is_feature(line, first) and is_feature(line, third)) { return false }
+
+  // "A, B, or C" may be made of phrases, as a plain list is. Any other list needs single features.
+  has_comma = line[separator].kind is :comma
+  if has_comma and is_bare_feature(line[second]) and is_bare_feature(line[third]) { return true }
+  if not (ends_phrase(line, second) and ends_phrase(line, third)) { return false }
+  if has_comma { return not is_mid_phrase(line, first) }
 
   // "With meat or cheese" is a whole list already, so ", or a filling in a bun" isn't part of it.
-  separates_items(separator)
+  is_listing_or(line[separator])
     and is_whole_alternative(line, first)
-    and is_whole_alternative(line, last)
+    and is_whole_alternative(line, third)
 }
 
-// Whether this joint ends "A, B, or C", where B and C are phrases as in a plain list.
-fn ends_list_of_phrases(line: [Token], at: Size) -> Bool {
-  middle = phrase_start(line, at) else return false
-  is_feature(line, middle - 2)
-    and line.get(middle - 1)?.kind == :comma
-    and [middle, at + 1].all(item => line.get(item) is some(token) and is_bare_feature(token))
+// A list may start after "a filling of" or at "for food", but not in the middle of "hot meat".
+fn is_mid_phrase(line: [Token], at: Size) -> Bool {
+  require at < line.size
+
+  is_feature(line, at - 1) and line[at].padding.is_empty() and continues_phrase(line[at])
 }
 
 // Whether this feature is neither denied nor joined to another condition.
@@ -85,25 +83,25 @@ fn plain_list_separators(line: [Token], start: Size, kept: Set<Int>) -> List<Int
   // A comma isn't part of the list until an "or" comes after it.
   var found = List<Int>(), commas = List<Int>(), at = phrase_end(line, start)
   while line.get(at) is some(separator) and not kept.has(at) {
-    is_or = match separator.words {
+    has_or = match separator.words {
       [","] => false
       ["or"] => true
-      [",", "or"] if found.size + commas.size > 0 and carries_list_on(line, start, at) => true
-      [",", "or"] if at == start + 1 and is_comma_or(line, at + 2) => true
+      // Nothing before a plain list counts, so its first item is whole even after a "no".
+      [",", "or"] if is_serial_comma(line[start..], at - start) => true
       else => break
     }
 
-    if is_or { found.append(replace(edit commas, [])) }
+    if has_or { found.append(replace(edit commas, [])) }
     if not (line.get(at + 1) is some(next) and is_bare_feature(next)) { break }
 
     end = phrase_end(line, at + 1)
     if not is_denied and line.get(end - 1)?.rest is some(["that" | "which", ..]) { break }
 
-    if is_or { found.push(at) } else { commas.push(at) }
+    if has_or { found.push(at) } else { commas.push(at) }
     at = end
   }
 
-  // "A, or B" is no list unless a third item has joined it.
+  // "A, or B" is no list by itself, which is all that's left if C turned out not to be plain.
   if found is [only] and is_comma_or(line, only) { [] } else { found }
 }
 
@@ -124,14 +122,6 @@ fn is_bare_feature(token: Token) -> Bool {
     and token.words is not ["can", ..]
 }
 
-// Whether this ", or" is in a list of three or more items. The first feature of a plain list is a
-// whole alternative whatever comes before it, which `is_serial_comma` couldn't know.
-fn carries_list_on(line: [Token], start: Size, at: Size) -> Bool {
-  require at < line.size
-
-  line[at].kind == :joint(:tight_or) or (at == start + 3 and is_whole_alternative(line, at + 1))
-}
-
 // Reads "meat or cheese in a bun" as "(meat or cheese) in a bun".
 pub fn bracket_opening_list(edit line: List<Token>) {
   end = opening_list_end(line) else return
@@ -150,7 +140,7 @@ fn opening_list_end(line: [Token]) -> Size? {
   if not is_feature(line, start) { return none }
 
   var end = start + 1, ends_with_or = false
-  while is_feature(line, end + 1) and separates_items(line[end]) {
+  while is_feature(line, end + 1) and is_listing_or(line[end]) {
     ends_with_or = line[end].words.has("or")
     end += 2
   }
@@ -164,7 +154,8 @@ fn starts_place(token: Token) -> Bool {
     and (token.padding.first() else token.words.first()) is some("between" | "in" | "on")
 }
 
-fn separates_items(token: Token) -> Bool {
+// An "or" that opens a new sentence carries on no list.
+fn is_listing_or(token: Token) -> Bool {
   token.kind is :joint(:tight_or | :loose_or) | :list_or and not token.words.has(";")
 }
 
