@@ -48,6 +48,19 @@ test "a no that comes with its reason isn't a new definition" {
   expect heard(line) == :unclear(:qualified_answer)
 }
 
+test "quotation marks hide the dash after a no, but not the dash after a verdict" {
+  expect heard(each(`"No" - sweet`, `"No - sweet"`))
+    == :statement(:definition(defined("not sweet")))
+  expect heard(each(`"It is" - sweet`, `"It is - sweet"`)) == :unclear(:qualified_answer)
+}
+
+test "a yes or a no may open a ruling on an unknown example, and a verdict may not" {
+  expect heard("Yes, pizza is a sandwich") == :unclear(:unknown_example)
+  expect heard("No, pizza is not a sandwich") == :unclear(:unknown_example)
+  expect heard("No, pizza is a sandwich") == :unclear(:qualified_answer)
+  expect heard("It is, pizza is a sandwich") == :unclear(:qualified_answer)
+}
+
 test "a pause isn't a reason if it's inside a ruling, or if nothing follows it" {
   for line in ["It is - a sandwich", "it is -", "It's a sandwich!,"] {
     expect heard(line) == :statement(:answer(true))

@@ -1,4 +1,5 @@
 // One sitting of the exam: lines go in, and passages come out.
+import ./answers
 import ./asides
 import ./cabinets
 import ./closing
@@ -10,6 +11,7 @@ import ./hints
 import ./inputs { Command }
 import ./page { Passage }
 import ./positions { conflicts }
+import ./words
 
 pub type Session {
   topic: Topic,
@@ -191,7 +193,11 @@ fn prompt(exam: Exam) -> List<Passage> {
 // The student's own words, tidied for print.
 fn spoken(statement: Statement, line: Str) -> Text {
   match statement {
-    :answer(counts) if inputs.is_yes_or_no(line) => if counts { "Yes." } else { "No." }
+    :answer(counts) if answers.read_yes_or_no(words.split(line)) is not none => if counts {
+      "Yes."
+    } else {
+      "No."
+    }
     :reversal => "I reverse my ruling."
     :definition(_) | :extension(_, _) | :drop(_) | :answer(_) | :ruling(_, _) =>
       english.sentence(line)
