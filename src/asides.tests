@@ -1,6 +1,8 @@
+import ./helpers { heard }
+
 test "the sample definitions can be typed as they are" {
   topic = each(Topic.all)
-  expect inputs.read(topic, [], sample_definition(topic)) is :statement(:definition(_))
+  expect heard(topic, sample_definition(topic)) is :statement(:definition(_))
 }
 
 test "help has drop, hint and undo after the line on adding to a definition" {

@@ -1,15 +1,11 @@
-import ./helpers { defined, named }
+import ./helpers { defined, short_exam }
 
 fn printed(exam: Exam) -> Text {
   final_position(:sandwich, exam, hints: 0).map(passage => passage.layout()).join("")
 }
 
-fn begin(line: Str) -> Exam {
-  Exam.new([named("a ham sandwich"), named("a mattress"), named("a taco")], defined(line))
-}
-
 test "a case that was never ruled on isn't a concession" {
-  expect printed(begin("filling")) == """
+  expect printed(short_exam("filling")) == """
     THE FINAL POSITION
     ------------------
     The student holds that a thing is a sandwich when it has a filling.
@@ -19,7 +15,7 @@ test "a case that was never ruled on isn't a concession" {
 }
 
 test "only the last ruling on a case stands, but he remembers the change" {
-  var exam = begin("filling")
+  var exam = short_exam("filling")
   _ = exam.hear(:answer(true))
   _ = exam.hear(:reversal)
   _ = exam.hear(:definition(defined("bread")))
@@ -40,4 +36,4 @@ test "only the last ruling on a case stands, but he remembers the change" {
     """
 }
 
-expect printed(begin("two pieces")).contains("passed with distinction")
+expect printed(short_exam("two pieces")).contains("passed with distinction")

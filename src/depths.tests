@@ -2,21 +2,19 @@
 import ./definitions { Definition }
 import ./english
 import ./features { Feature }
-import ./inputs { Input }
+import ./helpers { heard, read_back }
 import ./page { Passage }
 import ./sessions { Session }
 
-fn heard(line: Str) -> Input { inputs.read(:sandwich, [], line) }
-
 fn expect_reading_accepted(definition: Definition) {
   for reading in [definition.wording(), english.thesis(:sandwich, definition)] {
-    expect heard(reading) == :statement(:definition(definition))
+    expect heard(:sandwich, reading) == :statement(:definition(definition))
   }
 }
 
 test "he accepts his own reading of a long run of denials" {
   line = "not ".repeat(each(49, 50, 55, 99, 100)) + "bread"
-  :statement(:definition(definition)) = heard(line) else panic("he refused it")
+  :statement(:definition(definition)) = heard(:sandwich, line) else panic("he refused it")
   expect_reading_accepted(definition)
 }
 
@@ -50,16 +48,17 @@ test "a definition may nest 100 levels deep in any way, and no deeper" {
   if wrappings.all(wrapping => wrapping is :alternative | :either) { return }
 
   line = nested("bread", wrappings, 100)
-  :statement(:definition(definition)) = heard(line) else panic("he refused it")
+  :statement(:definition(definition)) = heard(:sandwich, line) else panic("he refused it")
   expect_reading_accepted(definition)
-  expect heard(nested("bread", wrappings, 101)) == :unclear(:bad_definition(:too_deep))
-  expect heard(nested("breadless", wrappings, 100)) == :unclear(:bad_definition(:too_deep))
+  expect heard(:sandwich, nested("bread", wrappings, 101)) == :unclear(:bad_definition(:too_deep))
+  expect heard(:sandwich, nested("breadless", wrappings, 100))
+    == :unclear(:bad_definition(:too_deep))
 }
 
 test "what's left of the deepest definition without a feature can be typed" {
   wrappings = [each(Wrapping.all), each(Wrapping.all)]
   line = nested("bread", wrappings, 100)
-  :statement(:definition(definition)) = heard(line) else panic("he refused it")
+  :statement(:definition(definition)) = heard(:sandwich, line) else panic("he refused it")
   for feature in [Feature.bread, :hot, :sweet, :meat, :bun] {
     if definition.without(feature) is some(left) { expect_reading_accepted(left) }
   }
@@ -67,26 +66,19 @@ test "what's left of the deepest definition without a feature can be typed" {
 
 test "100 brackets may be open at once, and no more" {
   line = "{"(".repeat(100)}bread{")".repeat(100)}"
-  expect heard(line) == :statement(:definition(:has(:bread)))
-  expect heard("({line})") == :unclear(:bad_definition(:too_deep))
+  expect heard(:sandwich, line) == :statement(:definition(:has(:bread)))
+  expect heard(:sandwich, "({line})") == :unclear(:bad_definition(:too_deep))
 }
 
 test "a plain list is a level, but isn't one of the open brackets" {
   list = Definition.any_of([:has(:meat), :has(:cheese)])
-  expect heard("{"(".repeat(100)}has meat or cheese{")".repeat(100)}")
+  expect heard(:sandwich, "{"(".repeat(100)}has meat or cheese{")".repeat(100)}")
     == :statement(:definition(list))
 
   line = "not ".repeat(99) + "meat or cheese"
-  :statement(:definition(definition)) = heard(line) else panic("he refused it")
+  :statement(:definition(definition)) = heard(:sandwich, line) else panic("he refused it")
   expect_reading_accepted(definition)
-  expect heard("not {line}") == :unclear(:bad_definition(:too_deep))
-}
-
-// Types a definition or a clause, and returns the thesis that he reads back.
-fn read_back(edit session: Session, line: Str) -> Text {
-  [:examiner(speech), ..] = session.respond(line) else panic("he refused it")
-  rest = speech.cut_text("a thing is").1 else panic("he read nothing back")
-  "a thing is{rest.cut('\n').0}"
+  expect heard(:sandwich, "not {line}") == :unclear(:bad_definition(:too_deep))
 }
 
 test "added clauses can't take a definition deeper than he can read" {

@@ -1,9 +1,5 @@
 import ./exams { Statement }
-import ./helpers { defined, named }
-
-fn begin(line: Str) -> Exam {
-  Exam.new([named("a ham sandwich"), named("a mattress"), named("a taco")], defined(line))
-}
+import ./helpers { defined, named, short_exam }
 
 fn say(edit exam: Exam, statement: Statement) -> Text {
   before = copy exam.position
@@ -12,14 +8,14 @@ fn say(edit exam: Exam, statement: Statement) -> Text {
 }
 
 test "he reads a definition back, and says why it gets a case wrong" {
-  expect first_reply(:sandwich, begin("bun and filling"))
+  expect first_reply(:sandwich, short_exam("bun and filling"))
     == "So a thing is a sandwich when it has a bun and has a filling.\n"
       + "I have here a ham sandwich. Bread, ham, bread. It was to have been my lunch."
       + " Your definition excludes it, since it has no bun. Is a ham sandwich a sandwich?"
 }
 
 test "a concession calls for an amendment, and is held against later ones" {
-  var exam = begin("filling")
+  var exam = short_exam("filling")
   expect say(edit exam, :answer(false))
     == "I am relieved to hear it. A mattress is not a sandwich.\n"
       + "Yet your definition admits it, since it has a filling. It will have to be amended."
@@ -33,13 +29,13 @@ test "a concession calls for an amendment, and is held against later ones" {
 }
 
 test "he notices an amendment that misses the point" {
-  var exam = begin("filling")
+  var exam = short_exam("filling")
   expect say(edit exam, :definition(defined("cold")))
     .contains("That does not dispose of a mattress.")
 }
 
 test "he accepts a bitten bullet, and admits when he has nothing left" {
-  var exam = begin("filling")
+  var exam = short_exam("filling")
   absurd = say(edit exam, :answer(true))
   expect absurd.starts_with("A mattress is a sandwich. You said it without blinking.")
   expect not absurd.contains("nothing left")
@@ -58,7 +54,7 @@ test "he uses a ruling as a precedent for a lookalike" {
 }
 
 test "he notices an amendment that makes things worse" {
-  var exam = begin("bread")
+  var exam = short_exam("bread")
   expect say(edit exam, :definition(defined("filling"))).contains("Your last one did not.")
   expect not say(edit exam, :answer(true)).contains("Your last one did not.")
 }

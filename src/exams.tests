@@ -1,7 +1,6 @@
 import ./cabinets
 import ./features { Topic }
-import ./helpers { defined, named }
-import ./inputs
+import ./helpers { defined, heard, named, pick }
 
 fn begin(line: Str) -> Exam { Exam.new(cabinets.of(:sandwich), defined(line)) }
 
@@ -56,9 +55,7 @@ test "whatever has been ruled, some definition ends the exam" (
 ) {
   cabinet = cabinets.of(topic)
   var exam = Exam.new(cabinet, :has(topic.features()[0]))
-  for (at, counts) in rulings {
-    _ = exam.hear(:ruling(cabinet[Int(at) % cabinet.size], counts))
-  }
+  for (at, counts) in rulings { _ = exam.hear(:ruling(pick(cabinet, at), counts)) }
 
   var portraits = List<Definition>()
   for example in cabinet.filter(example => exam.position.ruling(example) else example.counts) {
@@ -78,7 +75,7 @@ test "whatever has been ruled, some definition ends the exam" (
     exam.position.definition.wording()
   }
 
-  :statement(typed) = inputs.read(topic, cabinet, line) else panic("he refused it")
+  :statement(typed) = heard(topic, line) else panic("he refused it")
   expect exam.hear(typed) is some(:define(_))
   expect exam.objection() is none
 }

@@ -1,8 +1,7 @@
 import ./cabinets
 import ./examples { no, yes }
 import ./features { Topic }
-import ./helpers { defined }
-import ./inputs
+import ./helpers { defined, heard }
 
 // The hint for the first of these examples.
 fn hinted(line: Str, cabinet: [Example]) -> (Text, Int) {
@@ -56,14 +55,14 @@ test "a clause has at least one fact, and as many as it takes" {
 fn expect_understood(topic: Topic, example: Example, about: [Feature]) {
   for is_admitted in [true, false] {
     (addition, facts) = clause(example, about, is_admitted)
-    expect inputs.read(topic, cabinets.of(topic), Repair.clause(addition, facts).line())
+    expect heard(topic, Repair.clause(addition, facts).line())
       == :statement(:extension(addition, facts))
   }
 }
 
 test "he understands a drop of any feature, and a clause of any one or two facts" {
   first = each(Feature.all)
-  expect inputs.read(first.topic, [], Repair.drop(first).line()) == :statement(:drop(first))
+  expect heard(first.topic, Repair.drop(first).line()) == :statement(:drop(first))
 
   for second in first.topic.features().filter(feature => Int(feature) >= Int(first)) {
     about: List<Feature> = if first == second { [first] } else { [first, second] }
@@ -75,13 +74,12 @@ test "he understands a drop of any feature, and a clause of any one or two facts
 }
 
 test "he understands a clause of many facts" (topic: Topic, at: u8, is_left_out: [Bool; 15]) {
-  cabinet = cabinets.of(topic)
   var about = List<Feature>()
   for place, feature in topic.features() {
     if not is_left_out[place] { about.push(feature) }
   }
 
   if not about.is_empty() {
-    expect_understood(topic, cabinet[Int(at) % cabinet.size], about)
+    expect_understood(topic, helpers.pick(cabinets.of(topic), at), about)
   }
 }

@@ -1,122 +1,119 @@
 import ./cabinets
 import ./features { Feature }
-import ./helpers { defined, named }
-
-fn heard(line: Str) -> Input { read(:sandwich, cabinets.of(:sandwich), line) }
+import ./helpers { defined, heard, named, pick }
 
 test "yes and no can be said in several ways" {
   for line in ["yes", " Y ", "Of course!", "it is", "Yes, it's a sandwich."] {
-    expect heard(line) == :statement(:answer(true))
+    expect heard(:sandwich, line) == :statement(:answer(true))
   }
 
   for line in ["no", "N", "of course not", "it isn't", "No it is not a sandwich"] {
-    expect heard(line) == :statement(:answer(false))
+    expect heard(:sandwich, line) == :statement(:answer(false))
   }
 }
 
 test "every example can be ruled on by name" {
   topic = each(Topic.all)
-  cabinet = cabinets.of(topic)
-  for example in cabinet {
-    expect read(topic, cabinet, "{example.name} is a {topic.name}")
-      == :statement(:ruling(example, true))
-    expect read(topic, cabinet, "No, {example.name} isn't a {topic.name}.")
+  for example in cabinets.of(topic) {
+    expect heard(topic, "{example.name} is a {topic.name}") == :statement(:ruling(example, true))
+    expect heard(topic, "No, {example.name} isn't a {topic.name}.")
       == :statement(:ruling(example, false))
   }
 }
 
-expect heard("the hot dog is") == :statement(:ruling(named("a hot dog"), true))
+expect heard(:sandwich, "the hot dog is") == :statement(:ruling(named("a hot dog"), true))
 
 test "a question, a hedge or a muddle is never a ruling" {
   for line in [
     "yes?", "yes and no", "yes it is not", "no it is", "no it has no bread", "No. Bread",
   ] {
-    expect heard(line) == :unclear(:qualified_answer)
+    expect heard(:sandwich, line) == :unclear(:qualified_answer)
   }
 
   for line in ["I doubt that a taco is a sandwich", "cheese is a sandwich"] {
-    expect heard(line) == :unclear(:unknown_example)
+    expect heard(:sandwich, line) == :unclear(:unknown_example)
   }
 
   for line in ["a taco is a sandwich?", "is a taco a sandwich"] {
-    expect heard(line) == :unclear(:bad_definition(:unknown_word("taco")))
+    expect heard(:sandwich, line) == :unclear(:bad_definition(:unknown_word("taco")))
   }
 }
 
 test "a no that comes with its reason isn't a new definition" {
   line = each("no its not bread", "no (it has no bread)", "no - has no bread", "No - sweet")
-  expect heard(line) == :unclear(:qualified_answer)
+  expect heard(:sandwich, line) == :unclear(:qualified_answer)
 }
 
 test "quotation marks hide the dash after a no, but not the dash after a verdict" {
-  expect heard(each(`"No" - sweet`, `"No - sweet"`))
+  expect heard(:sandwich, each(`"No" - sweet`, `"No - sweet"`))
     == :statement(:definition(defined("not sweet")))
-  expect heard(each(`"It is" - sweet`, `"It is - sweet"`)) == :unclear(:qualified_answer)
+  expect heard(:sandwich, each(`"It is" - sweet`, `"It is - sweet"`)) == :unclear(:qualified_answer)
 }
 
 test "a yes or a no may open a ruling on an unknown example, and a verdict may not" {
-  expect heard("Yes, pizza is a sandwich") == :unclear(:unknown_example)
-  expect heard("No, pizza is not a sandwich") == :unclear(:unknown_example)
-  expect heard("No, pizza is a sandwich") == :unclear(:qualified_answer)
-  expect heard("It is, pizza is a sandwich") == :unclear(:qualified_answer)
+  expect heard(:sandwich, "Yes, pizza is a sandwich") == :unclear(:unknown_example)
+  expect heard(:sandwich, "No, pizza is not a sandwich") == :unclear(:unknown_example)
+  expect heard(:sandwich, "No, pizza is a sandwich") == :unclear(:qualified_answer)
+  expect heard(:sandwich, "It is, pizza is a sandwich") == :unclear(:qualified_answer)
 }
 
 test "a pause isn't a reason if it's inside a ruling, or if nothing follows it" {
   for line in ["It is - a sandwich", "it is -", "It's a sandwich!,"] {
-    expect heard(line) == :statement(:answer(true))
+    expect heard(:sandwich, line) == :statement(:answer(true))
   }
 
-  expect heard("it is -- not a sandwich") == :statement(:answer(false))
-  expect heard("That is a sandwich.") == :unclear(:unknown_example)
-  expect heard("its not -") == :unclear(:bad_definition(:missing_feature))
+  expect heard(:sandwich, "it is -- not a sandwich") == :statement(:answer(false))
+  expect heard(:sandwich, "That is a sandwich.") == :unclear(:unknown_example)
+  expect heard(:sandwich, "its not -") == :unclear(:bad_definition(:missing_feature))
 }
 
 test "an unfinished sentence isn't a ruling" {
-  expect heard(each("it is a", "It's not the...", "a hot dog is an")) is :unclear(_)
+  expect heard(:sandwich, each("it is a", "It's not the...", "a hot dog is an")) is :unclear(_)
 }
 
 test "a ruling that's cut short counts only if what's left is a whole verdict" {
   topic = each(Topic.all)
-  cabinet = cabinets.of(topic)
-  for subject in cabinet.map(example => example.name) + ["it"] {
+  for subject in cabinets.of(topic).map(example => example.name) + ["it"] {
     for verdict in ["is a", "is the", "is not a", "isn't an"] {
       var line = ""
       for word in "{subject} {verdict} {topic.name}".words() {
         line += " {word}"
         is_whole = word is "is" | "not" | "isn't" or line.ends_with("{verdict} {topic.name}")
-        expect (read(topic, cabinet, line) is :statement(:answer(_) | :ruling(_, _))) == is_whole
+        expect (heard(topic, line) is :statement(:answer(_) | :ruling(_, _))) == is_whole
       }
     }
   }
 }
 
 test "a definition may look like an answer or a ruling" {
-  expect heard("no bread") == :statement(:definition(defined("not bread")))
-  expect heard("Anything with bread is a sandwich") == :statement(:definition(defined("bread")))
-  expect heard("anything sweet is not a sandwich") == :unclear(:unknown_example)
+  expect heard(:sandwich, "no bread") == :statement(:definition(defined("not bread")))
+  expect heard(:sandwich, "Anything with bread is a sandwich")
+    == :statement(:definition(defined("bread")))
+  expect heard(:sandwich, "anything sweet is not a sandwich") == :unclear(:unknown_example)
 }
 
 test "a line that starts with a joining word adds to the definition" {
-  expect heard("And it's hot") == :statement(:extension(:condition, defined("hot")))
-  expect heard("or hot") == :statement(:extension(:alternative, defined("hot")))
-  expect heard("unless hot or sweet") == :statement(:extension(:exception, defined("hot or sweet")))
-  expect heard("unless") == :unclear(:bad_definition(:missing_feature))
+  expect heard(:sandwich, "And it's hot") == :statement(:extension(:condition, defined("hot")))
+  expect heard(:sandwich, "or hot") == :statement(:extension(:alternative, defined("hot")))
+  expect heard(:sandwich, "unless hot or sweet")
+    == :statement(:extension(:exception, defined("hot or sweet")))
+  expect heard(:sandwich, "unless") == :unclear(:bad_definition(:missing_feature))
 }
 
 test "an exception can be added with except" {
   line = each("except hot", "but not if hot")
-  expect heard(line) == :statement(:extension(:exception, defined("hot")))
-  expect heard("but not hot") == :statement(:extension(:condition, defined("not hot")))
+  expect heard(:sandwich, line) == :statement(:extension(:exception, defined("hot")))
+  expect heard(:sandwich, "but not hot") == :statement(:extension(:condition, defined("not hot")))
 }
 
 test "every way to say unless does just what it does, first in a line or later" (draws: List<u8>) {
   known = "hot/sweet/it is/not/or/and/,/unless/can be/mustard/a sandwich".split('/').list()
-  jumble = draws.map(draw => known[Int(draw) % known.size])
+  jumble = draws.map(draw => pick(known, draw))
   for size in 0..=4 {
     rest = jumble.first_items(size).join(" ")
     for opening in ["Except", "except if", "except when", "but not if", "But not when"] {
-      expect heard("{opening} {rest}") == heard("unless {rest}")
-      expect heard("bread {opening} {rest}") == heard("bread unless {rest}")
+      expect heard(:sandwich, "{opening} {rest}") == heard(:sandwich, "unless {rest}")
+      expect heard(:sandwich, "bread {opening} {rest}") == heard(:sandwich, "bread unless {rest}")
     }
   }
 }
@@ -126,7 +123,7 @@ test "a feature can be dropped by any of its names, denied or not" {
   names = "{feature.present}/{feature.absent}/{feature.synonyms}/{feature.opposites}"
   for name in names.trim_suffix("/").split('/') {
     for line in ["drop {name}", "Drop \"{name}\".", "drop not {name}", "drop ({name})"] {
-      expect read(feature.topic, cabinets.of(feature.topic), line) == :statement(:drop(feature))
+      expect heard(feature.topic, line) == :statement(:drop(feature))
     }
   }
 }
@@ -147,20 +144,20 @@ test "a drop has to name just one feature" {
     "drop can be hot",
     "drop {"not ".repeat(101)}hot",
   ] {
-    expect heard(line) == :unclear(:not_one_feature)
+    expect heard(:sandwich, line) == :unclear(:not_one_feature)
   }
 
-  expect read(:pet, [], "drop with a person") == :unclear(:not_one_feature)
+  expect heard(:pet, "drop with a person") == :unclear(:not_one_feature)
 }
 
 test "an unknown word in a drop is reported first" {
   line = each("drop mustard", "drop (hot and mustard", "drop mustard is a sandwich")
-  expect heard(line) == :unclear(:bad_definition(:unknown_word("mustard")))
+  expect heard(:sandwich, line) == :unclear(:bad_definition(:unknown_word("mustard")))
 }
 
-expect heard("") == :blank
-expect heard("?") == :command(:help)
-expect heard("I give up!") == :command(:quit)
-expect heard("Reverse") == :statement(:reversal)
-expect heard(" Undo! ") == :command(:undo)
-expect heard("undo hot") == :unclear(:bad_definition(:unknown_word("undo")))
+expect heard(:sandwich, "") == :blank
+expect heard(:sandwich, "?") == :command(:help)
+expect heard(:sandwich, "I give up!") == :command(:quit)
+expect heard(:sandwich, "Reverse") == :statement(:reversal)
+expect heard(:sandwich, " Undo! ") == :command(:undo)
+expect heard(:sandwich, "undo hot") == :unclear(:bad_definition(:unknown_word("undo")))

@@ -1,28 +1,29 @@
 import ./features { Feature }
+import ./helpers { defined }
 import ./words
 
-fn read_back(line: Str) -> Text { parse(:sandwich, words.split(line)).wording() }
+fn wording_of(line: Str) -> Text { defined(line).wording() }
 
 test "and binds more tightly than or, and or than unless" {
-  expect read_back("bread and filling or wrapped unless sweet or hot")
+  expect wording_of("bread and filling or wrapped unless sweet or hot")
     == "(has bread and has a filling) or is wrapped, unless it is sweet or is hot"
-  expect read_back("bread and (filling or wrapped)")
+  expect wording_of("bread and (filling or wrapped)")
     == "has bread and (has a filling or is wrapped)"
-  expect read_back("bread unless hot unless cheese")
+  expect wording_of("bread unless hot unless cheese")
     == "has bread, unless it (is hot, unless it has cheese)"
-  expect read_back("not hot or is sweet") == "is not hot or is sweet"
+  expect wording_of("not hot or is sweet") == "is not hot or is sweet"
 }
 
 test "a definition may be an ordinary sentence" {
-  expect read_back("A sandwich is a filling between two slices of bread.")
+  expect wording_of("A sandwich is a filling between two slices of bread.")
     == "has a filling and has two outer pieces and has bread"
-  expect read_back("Something is a sandwich if and only if it's cold and isn't sweet")
+  expect wording_of("Something is a sandwich if and only if it's cold and isn't sweet")
     == "is not hot and is not sweet"
-  expect read_back("bread with meat or cheese") == "has bread and (has meat or has cheese)"
-  expect read_back("either meat or cheese and bread") == "(has meat or has cheese) and has bread"
-  expect read_back("bread without meat or cheese")
+  expect wording_of("bread with meat or cheese") == "has bread and (has meat or has cheese)"
+  expect wording_of("either meat or cheese and bread") == "(has meat or has cheese) and has bread"
+  expect wording_of("bread without meat or cheese")
     == "has bread and is not such that (it has meat or has cheese)"
-  expect read_back("neither hot nor sweet, except when folded")
+  expect wording_of("neither hot nor sweet, except when folded")
     == "is not hot and is not sweet, unless it is folded"
 }
 
@@ -37,23 +38,23 @@ test "each topic has its own words" {
 }
 
 test "commas make lists and groups" {
-  expect read_back("bread, filling, unless hot, sweet or wrapped")
+  expect wording_of("bread, filling, unless hot, sweet or wrapped")
     == "has bread and has a filling, unless it is hot or is sweet or is wrapped"
-  expect read_back("hot, sweet, or wrapped") == "is hot or is sweet or is wrapped"
-  expect read_back("meat or cheese, and bread") == "(has meat or has cheese) and has bread"
-  expect read_back("meat or cheese but not hot") == "(has meat or has cheese) and is not hot"
-  expect read_back("It has bread. It is hot or sweet.") == "has bread and (is hot or is sweet)"
-  expect read_back("bread, (meat or cheese)") == "has bread and (has meat or has cheese)"
+  expect wording_of("hot, sweet, or wrapped") == "is hot or is sweet or is wrapped"
+  expect wording_of("meat or cheese, and bread") == "(has meat or has cheese) and has bread"
+  expect wording_of("meat or cheese but not hot") == "(has meat or has cheese) and is not hot"
+  expect wording_of("It has bread. It is hot or sweet.") == "has bread and (is hot or is sweet)"
+  expect wording_of("bread, (meat or cheese)") == "has bread and (has meat or has cheese)"
 }
 
 test "what can't be understood is refused" {
-  expect read_back("bread and mustard") fails Problem.unknown_word("mustard")
-  expect read_back("bread if hot") fails Problem.unknown_word("if")
-  expect read_back(
+  expect wording_of("bread and mustard") fails Problem.unknown_word("mustard")
+  expect wording_of("bread if hot") fails Problem.unknown_word("if")
+  expect wording_of(
     each("", "a sandwich", "bread and", "unless hot", "not", "()")
   ) fails Problem.missing_feature
-  expect read_back(each("(bread", "bread)")) fails Problem.unmatched_bracket
-  expect read_back(each("(", "not ", "hot unless ").repeat(200) + "hot") fails Problem.too_deep
+  expect wording_of(each("(bread", "bread)")) fails Problem.unmatched_bracket
+  expect wording_of(each("(", "not ", "hot unless ").repeat(200) + "hot") fails Problem.too_deep
 }
 
 test "every way to name a feature names just that feature" {
@@ -121,5 +122,5 @@ test "what's left without a feature is just what typing it would give" (line: Li
 }
 
 test "an unknown word is never skipped" (before: Line, after: Line) {
-  expect read_back("{before.typed()} rarely {after.typed()}") fails Problem.unknown_word("rarely")
+  expect wording_of("{before.typed()} rarely {after.typed()}") fails Problem.unknown_word("rarely")
 }

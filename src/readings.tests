@@ -1,12 +1,9 @@
 // Holds his reading of a line against what the student meant by it.
 import ./asides
-import ./cabinets
 import ./definitions { Addition, Definition, conjunction, disjunction }
 import ./english
 import ./features { Feature, Topic }
-import ./inputs { Input }
-
-fn heard(topic: Topic, line: Str) -> Input { inputs.read(topic, cabinets.of(topic), line) }
+import ./helpers { heard, pick }
 
 // What he reads back of a definition or an added clause, or else why he refuses it.
 fn reading(topic: Topic, line: Str) -> Text {
@@ -55,8 +52,6 @@ fn names(topic: Topic) -> List<Said> {
 fn plain_names(topic: Topic) -> List<Said> {
   names(topic).filter(name => topic is not :pet or name.text is not "human" | "person" | "living")
 }
-
-fn pick<T: Copy>(choices: [T], draw: u8) -> T { choices[Int(draw) % choices.size] }
 
 const who_is_the_human = `Who is the human? Say "is human" or "has an owner".`
 

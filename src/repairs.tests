@@ -4,7 +4,7 @@ import ./cabinets
 import ./definitions { Definition }
 import ./examples { Example }
 import ./features { Feature, Topic }
-import ./inputs
+import ./helpers { heard, pick, read_back, reply_to }
 import ./sessions { Session }
 
 // What the student has typed so far, kept apart from his record.
@@ -83,16 +83,10 @@ fn Student.best_line(self, case: Example) -> Text {
   }
 }
 
-// Types a line, and returns what he says to it.
-fn say(edit session: Session, line: Str) -> Text {
-  [:examiner(speech), ..] = session.respond(line) else panic("he refused \"{line}\"")
-  speech
-}
-
-fn read_back(topic: Topic, speech: Str) -> Definition {
-  rest = speech.cut_text("a thing is").1 else panic("he read nothing back")
+// Types a line, and returns the definition that he says the student now holds.
+fn definition_after(edit session: Session, topic: Topic, line: Str) -> Definition {
   :statement(:definition(definition)) =
-    inputs.read(topic, [], "a thing is{rest.cut('\n').0}") else panic("he can't read it")
+    heard(topic, read_back(edit session, line)) else panic("he can't read it")
   definition
 }
 
@@ -106,10 +100,10 @@ fn pressed_case(topic: Topic, session: Session) -> Example {
 // Follows hints to the end of the exam, by pasting each as it's printed, and checks each one.
 fn expect_hints_to_finish(topic: Topic, line: Str, rulings: [(Int, Bool)]) {
   var session = Session.new(topic)
-  var student = Student { topic, definition: read_back(topic, say(edit session, line)) }
+  var student = Student { topic, definition: definition_after(edit session, topic, line) }
   for (at, counts) in rulings {
     name = cabinets.of(topic)[at].name
-    _ = say(edit session, "{name} is{if counts { "" } else { " not" }} a {topic.name}")
+    _ = reply_to(edit session, "{name} is{if counts { "" } else { " not" }} a {topic.name}")
     student.rulings[name] = counts
   }
 
@@ -121,7 +115,7 @@ fn expect_hints_to_finish(topic: Topic, line: Str, rulings: [(Int, Bool)]) {
     pasted = printed.lines()[0].cut_text("Try: ").1 else panic("he gave no hint")
     expect pasted == best
 
-    student.definition = read_back(topic, say(edit session, pasted))
+    student.definition = definition_after(edit session, topic, pasted)
     after = student.misfits(student.definition)
     expect before.has(case.name) and not after.has(case.name)
     expect after.all(name => before.has(name))
@@ -146,8 +140,8 @@ fn typed(topic: Topic, draws: [Draw]) -> Text {
   known = topic.features()
   var line = "{known[0].present}"
   for draw in draws {
-    joint = ["and", "or", ", and", "unless"][draw.joint % 4]
-    line += " {joint} {known[Int(draw.feature) % known.size].phrase(draw.is_present)}"
+    joint = pick(["and", "or", ", and", "unless"], draw.joint)
+    line += " {joint} {pick(known, draw.feature).phrase(draw.is_present)}"
   }
 
   line

@@ -4,6 +4,7 @@
 import ./definitions { Definition }
 import ./examples { Example }
 import ./features { Feature }
+import ./helpers { heard, pick, reply_to }
 
 table Link | word: Str {
   also     | "and"
@@ -163,16 +164,6 @@ fn expect_citation(topic: Topic, notebook: Notebook, asked: Example, speech: Str
   expect not speech.contains("ruled that")
 }
 
-// Types a line, checks that the prompt suits his reply, and returns that reply.
-fn reply_to(edit session: Session, line: Str) -> Text {
-  passages = session.respond(line)
-  [:examiner(speech), ..] = passages else panic("he didn't reply")
-  prompt = if passages is [_, :aside(text)] { text } else { "" }
-  expect prompt.contains("Type yes, no") == speech.ends_with("?")
-  expect prompt.ends_with("or type drop FEATURE, hint or reverse.") == speech.ends_with("amended.")
-  speech
-}
-
 // Checks his challenge, and returns the name of the example that he asks about.
 fn checked_challenge(session: Session, notebook: Notebook, speech: Str) -> Text? {
   topic = session.topic
@@ -266,7 +257,7 @@ fn expect_refused_undo(edit session: Session, notebook: Notebook) {
 // What he says after "a thing is" admits the same examples as the notebook does.
 fn expect_thesis(topic: Topic, notebook: Notebook, said: Text?) {
   thesis = said else panic("he read nothing back")
-  :statement(:definition(read)) = inputs.read(topic, [], thesis) else panic("he can't read it")
+  :statement(:definition(read)) = heard(topic, thesis) else panic("he can't read it")
   expect cabinets.of(topic)
     .all(example => read.admits(example.features) == notebook.admits(example))
 }
@@ -345,13 +336,13 @@ fn expect_agreement(topic: Topic, steps: [Step]) {
     before = (notebook, asked)
     match step {
       :define(first, second, barred) => {
-        notebook.wanted = [first, second].map(at => known[Int(at) % known.size])
-        notebook.barred = known[Int(barred) % known.size]
+        notebook.wanted = [first, second].map(at => pick(known, at))
+        notebook.barred = pick(known, barred)
         notebook.clauses = []
         asked = checked_amendment(edit session, edit notebook, notebook.definition())
       }
       :add(link, at) => {
-        feature = known[Int(at) % known.size]
+        feature = pick(known, at)
         notebook.clauses.push((link, feature))
         line = "{link.word} {feature.present}"
         if notebook.levels() <= 100 {
@@ -370,7 +361,7 @@ fn expect_agreement(topic: Topic, steps: [Step]) {
         }
       }
       :rule(at, counts) => {
-        name = cabinet[Int(at) % cabinet.size].name
+        name = pick(cabinet, at).name
         line = ruling(topic, name, counts)
         asked = checked_ruling(edit session, edit notebook, line, name, counts)
       }
@@ -441,7 +432,7 @@ test "he remembers truly what each of them has said" (topic: Topic, turns: List<
 
     line: Text = match turn {
       :define(draw) => {
-        tried.push(known[Int(draw) % known.size])
+        tried.push(pick(known, draw))
         "It {tried[tried.size - 1].present}."
       }
       :answer(counts) => if counts { "Yes." } else { "No." }
@@ -502,14 +493,14 @@ test "any jumble of his own words is refused, or is read back so that it can be 
   grammar = "and/or/, or/but/nor/neither/either/with/without/not/no/unless/(/)/,/./is/a/in/anything"
   features = topic.features().map(feature => feature.synonyms.cut('/').0)
   known = grammar.split('/').list() + features + [topic.name]
-  jumble = draws.map(draw => known[Int(draw) % known.size])
+  jumble = draws.map(draw => pick(known, draw))
   var session = Session.new(topic)
   for size in 1..=7 {
     for chunk in jumble.chunks(size) {
       line = chunk.join(" ")
       _ = session.respond(line).map(passage => passage.layout())
-      if inputs.read(topic, [], line) is :statement(:definition(read)) {
-        expect inputs.read(topic, [], read.wording()) == :statement(:definition(read))
+      if heard(topic, line) is :statement(:definition(read)) {
+        expect heard(topic, read.wording()) == :statement(:definition(read))
       }
     }
   }
@@ -522,7 +513,7 @@ test "a finished sitting agrees with the notebook too" (
   wavers: List<Bool>,
 ) {
   known = topic.features()
-  drawn = draws.map(draw => known[Int(draw) % known.size])
+  drawn = draws.map(draw => pick(known, draw))
   var session = Session.new(topic), notebook = Notebook { wanted: drawn[..2], barred: drawn[2] }
   _ = checked_amendment(edit session, edit notebook, notebook.definition())
   while notebook.worst(cabinets.of(topic)) is some(Example { name, counts, .. }) {
@@ -579,15 +570,15 @@ test "once slips are undone, the exam goes on as if they had never been typed" (
   var clumsy = Session.new(topic), careful = Session.new(topic)
   expect clumsy.respond(amendments[0]) == careful.respond(amendments[0])
   for (slips, draw) in turns {
-    var heard = 0
+    var accepted = 0
     for slip in 0..Int(slips) % 4 {
       line = amendments[(Int(slips) + slip) % amendments.size]
-      if clumsy.respond(line) is [:examiner(_), ..] { heard += 1 }
+      if clumsy.respond(line) is [:examiner(_), ..] { accepted += 1 }
     }
 
-    for _ in 0..heard { _ = clumsy.respond("undo") }
+    for _ in 0..accepted { _ = clumsy.respond("undo") }
 
-    line = lines[Int(draw) % lines.size]
+    line = pick(lines, draw)
     expect clumsy.respond(line) == careful.respond(line)
   }
 
@@ -609,8 +600,8 @@ test "a verdict with any reason after it is refused, and changes nothing" (
   draws: [u8; 2],
 ) {
   known = topic.features()
-  feature = known[Int(draws[0]) % known.size]
-  verdict = verdicts(topic)[Int(draws[1]) % verdicts(topic).size]
+  feature = pick(known, draws[0])
+  verdict = pick(verdicts(topic), draws[1])
   var session = Session.new(topic)
   if has_begun { _ = reply_to(edit session, known[0].present) }
 
@@ -652,7 +643,7 @@ test "a definition may open with a verdict's words, if it runs straight on" {
     var endings: List<Text> = [" {name}", "-{name}", " ({name})", " {name}.", " {name} - it is"]
     if names_topic { endings.push(" if it {feature.present}") }
     for ending in endings {
-      expect inputs.read(topic, [], verdict + ending) == :statement(:definition(meant))
+      expect heard(topic, verdict + ending) == :statement(:definition(meant))
     }
   }
 }
