@@ -42,3 +42,10 @@ pub fn read_back(edit session: Session, line: Str) -> Text {
   rest = speech.cut_text("a thing is").1 else panic("he read nothing back")
   "a thing is{rest.cut('\n').0}"
 }
+
+// Types a line that should get just an aside, and change nothing.
+pub fn expect_refusal(edit session: Session, line: Str) {
+  before = copy session
+  expect session.respond(line) is [:aside(_)]
+  expect session == before
+}
