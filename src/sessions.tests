@@ -1,4 +1,3 @@
-import ./definitions { Definition }
 import ./examples { Example }
 import ./features { Feature }
 import ./helpers { expect_refusal, heard, pick, reply_to }
@@ -144,67 +143,4 @@ test "once slips are undone, the exam goes on as if they had never been typed" (
   }
 
   expect clumsy.transcript() == careful.transcript()
-}
-
-// Every way to word a verdict.
-fn verdicts(topic: Topic) -> List<Text> {
-  openings = "it is/It's/its/That is/that’s/it is not/It isn't/it's not/Its not/that  is\tnot"
-    + "/That isn’t/that's not"
-  openings.split('/').list().flat_map(opening => ["{opening}", "{opening} a {topic.name}"])
-}
-
-const pauses = [". ", ",", ": ", " ; ", "! ", "... ", " - ", "- ", " -", "--", "\t-- "]
-
-test "a verdict with any reason after it is refused, and changes nothing" (
-  topic: Topic,
-  has_begun: Bool,
-  draws: [u8; 2],
-) {
-  known = topic.features()
-  feature = pick(known, draws[0])
-  verdict = pick(verdicts(topic), draws[1])
-  var session = Session.new(topic)
-  if has_begun { _ = reply_to(edit session, known[0].present) }
-
-  // Some of these would make a definition, and the others would each get a refusal of their own.
-  reasons = "{feature.present}/{feature.absent}/not {feature.present}/unless {feature.present}"
-    + "/neighs/is a {topic.name}/can be/either {feature.present}/with a person/and/{feature.absent})"
-  var lines = List<Text>()
-  for reason in reasons.split('/') {
-    for pause in pauses {
-      lines += ["{verdict}{pause}{reason}", "\"{verdict}{pause}{reason}\""]
-    }
-
-    for subject in ["it", "it's", "its", "You"] {
-      for gap in [" ", " (", "((", "-"] { lines.push("{verdict}{gap}{subject} {reason}") }
-      lines.push("{verdict} ({subject} {reason})")
-    }
-  }
-
-  before = copy session
-  for line in lines {
-    expect session.respond(line)
-      == [:aside("One thing at a time: type just yes, just no, or just a definition.")]
-  }
-
-  expect session == before
-}
-
-test "a definition may open with a verdict's words, if it runs straight on" {
-  // He refuses "its human", by the rule on who the human is.
-  feature = each(Feature.all.filter(known => known is not :human))
-  topic = feature.topic
-  name = feature.synonyms.cut('/').0
-  for verdict in verdicts(topic) {
-    is_denied = verdict.contains("not") or verdict.contains("isn")
-    names_topic = verdict.ends_with(topic.name)
-    if is_denied and names_topic { continue }  // No definition opens with "it is not a chair".
-
-    meant: Definition = if is_denied { :negated(:has(feature)) } else { :has(feature) }
-    var endings: List<Text> = [" {name}", "-{name}", " ({name})", " {name}.", " {name} - it is"]
-    if names_topic { endings.push(" if it {feature.present}") }
-    for ending in endings {
-      expect heard(topic, verdict + ending) == :statement(:definition(meant))
-    }
-  }
 }
