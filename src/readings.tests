@@ -1,56 +1,13 @@
 // Holds his reading of a line against what the student meant by it.
-import ./asides
 import ./definitions { Addition, Definition, conjunction, disjunction }
 import ./english
 import ./features { Feature, Topic }
 import ./helpers { heard, pick }
-
-// What he reads back of a definition or an added clause, or else why he refuses it.
-fn reading(topic: Topic, line: Str) -> Text {
-  match heard(topic, line) {
-    :statement(:definition(read)) | :statement(:extension(_, read)) => read.wording()
-    :unclear(confusion) => asides.explain(confusion)
-    else => panic("that isn't a definition")
-  }
+import ./readings/drawn_lists {
+  Alternatives, LongList, Separator, list_denials, list_endings, list_openings, list_verbs,
 }
-
-// The line gives this definition, and so does typing what he reads back.
-fn expect_definition(topic: Topic, line: Str, meant: Definition) {
-  expect reading(topic, line) == meant.wording()
-  expect heard(topic, line) == :statement(:definition(meant))
-  expect heard(topic, english.thesis(topic, meant)) == :statement(:definition(meant))
-}
-
-// The line means this both as a definition and as an added clause.
-fn expect_meaning(topic: Topic, line: Str, meant: Definition) {
-  expect_definition(topic, line, meant)
-  expect heard(topic, "and {line}") == :statement(:extension(:condition, meant))
-  expect heard(topic, "or {line}") == :statement(:extension(:alternative, meant))
-  expect heard(topic, "unless {line}") == :statement(:extension(:exception, meant))
-}
-
-// Some words, and what a student means by them.
-type Said { text: Text, meant: Definition }
-
-// Whether these words start a new phrase, even straight after a feature.
-fn Said.starts_phrase(self) -> Bool {
-  @text.words().first() is some("between" | "for" | "at" | "made" | "designed" | "kept")
-}
-
-// Every way to name one of the topic's features.
-fn names(topic: Topic) -> List<Said> {
-  var all = List<Said>()
-  for feature in topic.features() {
-    all += feature.synonyms.split('/').map(text => Said { text, meant: :has(feature) })
-    all += feature.opposites.split('/').map(text => Said { text, meant: :negated(:has(feature)) })
-  }
-
-  all.filter(name => not name.text.is_empty())
-}
-
-// Leaves out the names that can't stand just anywhere, which have tests of their own.
-fn plain_names(topic: Topic) -> List<Said> {
-  names(topic).filter(name => topic is not :pet or name.text is not "human" | "person" | "living")
+import ./readings/meanings {
+  Phrase, Said, expect_definition, expect_meaning, names, new_phrases, plain_names, reading,
 }
 
 const who_is_the_human = `Who is the human? Say "is human" or "has an owner".`
@@ -157,37 +114,6 @@ test "a denial covers a whole phrase" {
 
 type Denial = no | lacking | neither | without | is_not
 
-table Tie | text: Str {
-  beside  | ""
-  article | "a"
-  of      | "of"
-  of_the  | "of the"
-}
-
-// Some features that are side by side or tied by "of".
-type Phrase { first: u8, others: List<(Tie, u8)> }
-
-fn Phrase.said(self, topic: Topic) -> Said {
-  first = pick(plain_names(topic), @first)
-  followers = plain_names(topic).filter(name => not name.starts_phrase())
-  var text = copy first.text, parts: List<Definition> = [first.meant]
-  for (tie, draw) in @others {
-    next = pick(followers, draw)
-    text += " {tie.text} {next.text}"
-    parts.push_unique(next.meant)
-  }
-
-  Said { text, meant: conjunction(parts) }
-}
-
-// Ways to go on to another feature that end a denial.
-fn new_phrases(topic: Topic, draw: u8) -> List<Said> {
-  next = pick(plain_names(topic), draw)
-  names(topic).filter(name => name.starts_phrase())
-    + "that/which is/kept/in/on the/having/to/from/by/some/made of/of any".split('/')
-      .map(words => Said { text: "{words} {next.text}", meant: next.meant })
-}
-
 test "a denial covers just its own phrase" (
   topic: Topic,
   denial: Denial,
@@ -262,31 +188,6 @@ test "only a phrase straight after an opening list of single features is shared"
 
   expect reading(:sandwich, "meat, or cheese, in a bun or wrapped but hot")
     == "has meat or ((has cheese or has a bun or is wrapped) and is hot)"
-}
-
-table Separator | text: Str {
-  comma         | ","
-  plain_or      | " or"
-  comma_or      | ", or"
-}
-
-// A list of two or more single features.
-type Alternatives { earlier: List<(u8, Separator)>, last_two: [u8; 2] }
-
-fn Alternatives.said(self, topic: Topic, last_or: Str) -> Said {
-  known = plain_names(topic)
-  var text = "", parts = List<Definition>()
-  for (draw, separator) in @earlier {
-    item = pick(known, draw)
-    text += "{item.text}{separator.text} "
-    parts.push(item.meant)
-  }
-
-  (left, right) = (pick(known, @last_two[0]), pick(known, @last_two[1]))
-  Said {
-    text: "{text}{left.text}{last_or} a {right.text}",
-    meant: :any_of(parts + [left.meant, right.meant]),
-  }
 }
 
 test "a phrase after an opening list applies to all of it" (
@@ -399,9 +300,6 @@ test "any other comma before an or still divides the line" {
     == "(has bread and (has meat or has cheese)) or has a bun"
 }
 
-// A ", or" after just one feature divides the line, unless the next feature has one after it too.
-type LongList = Alternatives where it.earlier.first() is some((_, :comma | :plain_or))
-
 test "a long list stays whole" (topic: Topic, alternatives: LongList, draw: u8) {
   Said { text, meant } = pick(plain_names(topic), draw)
   for last_or in [" or", ", or"] {
@@ -442,12 +340,6 @@ test "a list's last comma makes no difference after another phrase" (topic: Topi
     expect reading(topic, "{start}, {end}") == reading(topic, "{start} {end}")
   }
 }
-
-// What may stand before a list, and after it, where X is any feature.
-const list_openings = "/it is/and/or/unless/X/X,/X and/X but/X with/X without/X with no"
-  + "/X that has/X, which is/X but not/X and either/either X with/either X or no/X unless/neither"
-
-const list_endings = "/in a X/that is X/and X/but not X/, and X/, X/or X/, or X/unless X"
 
 test "the last comma makes no difference to any list of phrases, wherever it stands" (
   topic: Topic,
@@ -710,8 +602,6 @@ test "no back or arms means neither" {
     == "has bread and is not such that (it (is sweet and has a filling) or has cheese)"
 }
 
-const list_denials = "no/not/lacks/lacking/doesn't have/has no/isn't made of/must not be"
-
 // Either single features, with commas anywhere that a list may have them, or longer phrases.
 type PlainList =
   | features(LongList, has_last_comma: Bool)
@@ -736,11 +626,6 @@ fn PlainList.said(self, topic: Topic) -> Said {
       Said { text: text + last.text, meant: :any_of(parts + [last.meant]) }
     }
   }
-}
-
-// "Can be eaten" has a verb of its own, so a plain list has to say "edible".
-fn Said.without_verbs(self) -> Said {
-  Said { ..self, text: @text.replace("can be eaten", "edible") }
 }
 
 test "a denial covers all of a plain list, and nothing around it" (
@@ -838,8 +723,6 @@ test "the last item doesn't escape the sentence" {
   expect reading(:sandwich, "bread that has meat or a bun that has cheese")
     == "(has bread and has meat) or (has a bun and has cheese)"
 }
-
-const list_verbs = "is/are/must be/has/must have/contains/is made of/has some/has to be in a"
 
 test "a plain list after a verb is one condition" (topic: Topic, plain: PlainList, draws: [u8; 3]) {
   list = plain.said(topic).without_verbs()
