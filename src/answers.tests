@@ -3,6 +3,7 @@ import ./cabinets
 import ./definitions { Definition }
 import ./features { Feature }
 import ./helpers { defined, heard, named, pick, reply_to }
+import ./readings/meanings { Said, expect_definition, plain_names }
 import ./sessions { Session }
 
 // Answers and rulings
@@ -81,6 +82,32 @@ test "a yes or a no may open a ruling on an unknown example, and a verdict may n
 test "a no that comes with its reason isn't a new definition" {
   line = each("no its not bread", "no (it has no bread)", "no - has no bread", "No - sweet")
   expect heard(:sandwich, line) == :unclear(:qualified_answer)
+}
+
+test "an opening no starts a definition only if a feature comes straight after it" (
+  topic: Topic,
+  draws: [u8; 2],
+) {
+  Said { text, meant } = pick(plain_names(topic), draws[0])
+  for line in ["no {text}", "No-{text}", "no ({text})"] {
+    expect_definition(topic, line, :negated(meant))
+  }
+
+  feature = pick(topic.features(), draws[1])
+  var reasons = "its/its not/the/is/has/has no/no/not/lacks/without/unless/and/must be".split('/')
+    .map(start => "{start} {text}")
+  reasons += ["it {feature.present}", "it {feature.absent}", feature.absent]
+  for reason in reasons {
+    for line in ["no {reason}", "no ({reason})"] {
+      expect heard(topic, line) == :unclear(:qualified_answer)
+    }
+  }
+
+  for pause in [", ", ". ", ": ", " - ", "- ", " -", "--", "\t-- "] {
+    for reason in reasons + [text] {
+      expect heard(topic, "No{pause}{reason}") == :unclear(:qualified_answer)
+    }
+  }
 }
 
 // A reason after a verdict

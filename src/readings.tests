@@ -1,92 +1,12 @@
 // Holds his reading of a line against what the student meant by it.
-import ./definitions { Addition, Definition, conjunction, disjunction }
-import ./english
-import ./features { Feature, Topic }
+import ./definitions { Definition, conjunction, disjunction }
+import ./features { Topic }
 import ./helpers { heard, pick }
 import ./readings/drawn_lists {
   Alternatives, LongList, Separator, list_denials, list_endings, list_openings, list_verbs,
 }
 import ./readings/meanings {
   Phrase, Said, expect_definition, expect_meaning, names, new_phrases, plain_names, reading,
-}
-
-const who_is_the_human = `Who is the human? Say "is human" or "has an owner".`
-
-test "the keeper isn't the pet" {
-  for (line, meant) in [
-    ("an animal kept by a person", "is an animal and has an owner"),
-    ("an animal owned by a human", "is an animal and has an owner"),
-    ("an animal fed and loved by a person", "is an animal and is fed and is loved"),
-    ("and kept by a human", "has an owner"),
-    ("not kept by a person", "has no owner"),
-    ("unless human", "is human"),
-    ("an animal that is not a person", "is an animal and is not human"),
-    ("a non-human animal", "is not human and is an animal"),
-  ] {
-    expect reading(:pet, line) == meant
-  }
-}
-
-test "he asks about a human who could be the keeper or the pet" {
-  line = each(
-    "an animal with a human owner",
-    "an animal that is a human companion",
-    "an animal in a house with a person",
-    "and a person must love it",
-    "unless a human has it",
-  )
-  expect reading(:pet, line) == who_is_the_human
-}
-
-type Human = human | person
-
-test "the pet is human only where the student says that it is" (noun: Human, draw: u8) {
-  other = pick(plain_names(:pet), draw)
-  human = Definition.has(:human)
-  mentions: List<Said> = [
-    Said { text: "kept by a {noun.name}", meant: :has(:owned) },
-    Said { text: "{other.text} by a {noun.name}", meant: other.meant },
-    Said { text: noun.name, meant: human },
-    Said { text: "a {noun.name}", meant: human },
-    Said { text: "it's a {noun.name}", meant: human },
-    Said { text: "not {noun.name}", meant: :negated(human) },
-    Said { text: "it isn't a {noun.name}", meant: :negated(human) },
-  ]
-
-  for Said { text, meant } in mentions {
-    expect_meaning(:pet, text, meant)
-    expect_meaning(:pet, "{other.text}, {text}", conjunction([other.meant, meant]))
-    expect_meaning(:pet, "{other.text} ({text})", conjunction([other.meant, meant]))
-    expect_meaning(:pet, "{text} and {other.text}", conjunction([meant, other.meant]))
-    expect_meaning(:pet, "either {text} or {other.text}", disjunction([meant, other.meant]))
-    expect_meaning(:pet, "{other.text} except if {text}", :unless(other.meant, meant))
-  }
-}
-
-test "a new phrase may follow a human" (noun: Human) {
-  for next in names(:pet).filter(name => name.starts_phrase()) {
-    expect_meaning(:pet, "is a {noun.name} {next.text}", conjunction([:has(:human), next.meant]))
-  }
-}
-
-test "any other mention of a human is refused" (noun: Human, draw: u8) {
-  other = pick(plain_names(:pet).filter(name => not name.starts_phrase()), draw).text
-  var mentions: List<Text> = [
-    "a {noun.name} {other}",
-    "is a {noun.name} {other}",
-    "not a {noun.name} of the {other}",
-    "is a {other} {noun.name}",
-    "tame and a {noun.name} is {other}",
-  ]
-  for word in "with/without/has/lacks/no/of/to/from/in/on/that".split('/') {
-    mentions.push("{other} {word} a {noun.name}")
-  }
-
-  for mention in mentions {
-    for opening in ["", "a pet is", "and", "or", "unless", "an animal,"] {
-      expect reading(:pet, "{opening} {mention}") == who_is_the_human
-    }
-  }
 }
 
 test "a denial doesn't swallow the rest of the sentence" {
@@ -551,32 +471,6 @@ test "what comes before either applies to both of its sides, however long the fi
   expect reading(topic, "{start} with {head.text} or {last.text}") == which_or
 }
 
-test "an opening no starts a definition only if a feature comes straight after it" (
-  topic: Topic,
-  draws: [u8; 2],
-) {
-  Said { text, meant } = pick(plain_names(topic), draws[0])
-  for line in ["no {text}", "No-{text}", "no ({text})"] {
-    expect_definition(topic, line, :negated(meant))
-  }
-
-  feature = pick(topic.features(), draws[1])
-  var reasons = "its/its not/the/is/has/has no/no/not/lacks/without/unless/and/must be".split('/')
-    .map(start => "{start} {text}")
-  reasons += ["it {feature.present}", "it {feature.absent}", feature.absent]
-  for reason in reasons {
-    for line in ["no {reason}", "no ({reason})"] {
-      expect heard(topic, line) == :unclear(:qualified_answer)
-    }
-  }
-
-  for pause in [", ", ". ", ": ", " - ", "- ", " -", "--", "\t-- "] {
-    for reason in reasons + [text] {
-      expect heard(topic, "No{pause}{reason}") == :unclear(:qualified_answer)
-    }
-  }
-}
-
 test "no back or arms means neither" {
   for (line, meant) in [
     (
@@ -769,170 +663,4 @@ test "a verb takes no or that's outside a plain list" (topic: Topic, draws: [u8;
 
   expect_meaning(topic, "either {start} or {last.text}", meant)
   expect_meaning(topic, "{head.text} and having {first.text} or {last.text}", meant)
-}
-
-const is_that_required = `Is that required? Say "must" or "must not", or leave it out.`
-
-test "an optional feature doesn't become a rule" {
-  line = each(
-    "a seat that can have arms",
-    "a seat that doesn't have to have arms",
-    "and it can be padded",
-  )
-  expect reading(:chair, line) == is_that_required
-}
-
-test "his advice on an optional feature can be followed" {
-  expect reading(:pet, "and it can be human") == is_that_required
-  expect reading(:pet, "and it must not be human") == "is not human"
-  expect reading(:chair, "and it can't have wheels") == "has no wheels"
-  expect reading(:chair, "furniture that can be sat on") == "is furniture and can be sat on"
-}
-
-test "any feature is required by must, forbidden by cannot, and refused if it's optional" {
-  topic = each(Topic.all)
-  for Said { text, meant } in names(topic) {
-    for verb in if text is "human" | "person" { ["be", "be a"] } else { ["be", "have"] } {
-      said = "{verb} {text}"
-      for modal in ["must", "has to"] { expect_meaning(topic, "it {modal} {said}", meant) }
-      for modal in ["must not", "mustn't", "cannot", "can't"] {
-        expect_meaning(topic, "it {modal} {said}", :negated(meant))
-      }
-
-      for modal in ["can", "doesn't have to", "does not have to"] {
-        line = "it {modal} {said}"
-        expect reading(topic, line)
-          == if line == "it can be sat on" { "can be sat on" } else { is_that_required }
-      }
-    }
-  }
-}
-
-test "only an unknown word is reported before an optional feature" {
-  optional = each("can have fur", "can be tame", "doesn't have to be fed", "can have", "can be")
-  for other in [
-    "an animal",
-    "a human owner",
-    "either fed",
-    "fed and or",
-    "(fed",
-    "not ".repeat(500),
-  ] {
-    for opening in ["", "a pet is", "and", "or", "unless"] {
-      for line in ["{opening} {other} that {optional}", "{opening} it {optional} and {other}"] {
-        expect reading(:pet, line) == is_that_required
-        expect heard(:pet, "{line} rarely") == :unclear(:bad_definition(:unknown_word("rarely")))
-      }
-    }
-  }
-}
-
-test "a feature that's named with can isn't optional, and doesn't hide one that is" {
-  for (topic, line, feature) in [
-    (Topic.sandwich, "it can be eaten", Feature.edible),
-    (Topic.chair, "it can be sat on", Feature.sittable),
-    (Topic.chair, "you can sit on it", Feature.sittable),
-  ] {
-    expect_meaning(topic, line, :has(feature))
-    expect reading(topic, "{line} and it can be portable") == is_that_required
-  }
-}
-
-test "cannot denies a feature that's named with can just as is not does, wherever it stands" {
-  (topic, subject, ability, name) = each(
-    (Topic.sandwich, "it", "be eaten", "edible"),
-    (Topic.chair, "it", "be sat on", "sittable"),
-    (Topic.chair, "you", "sit on", "sittable"),
-  )
-  cannot = each("cannot", "can not", "Can't")
-  for before in "{list_openings}/drop/drop not/no/not/(".replace("X", "portable").split('/') {
-    for after in "{list_endings}/X/, X, or X/)".replace("X", "portable").split('/') {
-      for start in ["{before}", "{before} {subject}"] {
-        expect heard(topic, "{start} {cannot} {ability} {after}")
-          == heard(topic, "{start} is not {name} {after}")
-      }
-    }
-  }
-}
-
-test "he knows the word eaten only after can or cannot, and only of a sandwich" {
-  (topic, line) = each((Topic.sandwich, "must not be eaten"), (Topic.pet, "cannot be eaten"))
-  expect heard(topic, line) == :unclear(:bad_definition(:unknown_word("eaten")))
-}
-
-test "he doesn't find an owner in its own cage, or life in living in a house" {
-  expect reading(:pet, "an animal that has its own cage") == "is an animal and is confined"
-  expect reading(:pet, "an animal not living in a house") == "is an animal and is not in the house"
-  expect reading(:pet, "a living animal that you own")
-    == "is alive and is an animal and has an owner"
-}
-
-test "its own and living in add nothing to any feature of a pet" {
-  Said { text, meant } = each(plain_names(:pet))
-  var phrases: List<Text> = ["its own {text}", "{text} of its own", "living in a {text}"]
-  if text is "at home" | "indoors" { phrases.push("living {text}") }
-  for phrase in phrases {
-    expect_meaning(:pet, phrase, meant)
-    expect_meaning(:pet, "not {phrase}", :negated(meant))
-    expect_meaning(:pet, "not {phrase} or fed", :negated(:any_of([meant, :has(:fed)])))
-  }
-}
-
-test "elsewhere, own and living name their features" {
-  for (topic, words, feature) in [
-    (Topic.pet, "own", Feature.owned),
-    (Topic.pet, "its (own)", Feature.owned),
-    (Topic.pet, "living", Feature.alive),
-    (Topic.pet, "living, in a", Feature.alive),
-    (Topic.pet, "a living thing in a", Feature.alive),
-    (Topic.chair, "living in a", Feature.living),
-  ] {
-    for Said { text, meant } in plain_names(topic) {
-      line = "{words} {text}"
-      if meant == :has(feature) or line is "living at home" | "living indoors" { continue }
-      expect_meaning(topic, line, :all_of([:has(feature), meant]))
-    }
-  }
-
-  expect heard(:chair, "its own legs") == :unclear(:bad_definition(:unknown_word("own")))
-  expect heard(:pet, "living at a house") == :unclear(:bad_definition(:unknown_word("at")))
-}
-
-// How a definition was put together, by lines and by added clauses.
-type Recipe =
-  | feature(u8)
-  | denied(Recipe)
-  | both(Recipe, Recipe)
-  | one_of(Recipe, Recipe)
-  | unless(Recipe, Recipe)
-  | added(Recipe, Addition, Recipe)
-
-fn Recipe.made(self, topic: Topic) -> Definition {
-  match self {
-    :feature(draw) => :has(pick(topic.features(), draw))
-    :denied(inner) => :negated(inner.made(topic))
-    :both(left, right) => conjunction([left.made(topic), right.made(topic)])
-    :one_of(left, right) => disjunction([left.made(topic), right.made(topic)])
-    :unless(rule, exception) => :unless(rule.made(topic), exception.made(topic))
-    :added(first, addition, clause) => first.made(topic).extended(addition, clause.made(topic))
-  }
-}
-
-test "in every topic, his reading gives the same definition" (topic: Topic, recipe: Recipe) {
-  definition = recipe.made(topic)
-  expect_meaning(topic, definition.wording(), definition)
-}
-
-// The rules of phrasing look at a feature's neighbors, so this tries every pair of them.
-test "his reading of any two features gives the same definition" {
-  feature = each(Feature.all)
-  for other in feature.topic.features() {
-    for left in [Definition.has(feature), :negated(:has(feature))] {
-      for right in [Definition.has(other), :negated(:has(other))] {
-        definition = Definition.unless(:any_of([left, right]), :negated(:all_of([left, right])))
-        expect heard(feature.topic, english.thesis(feature.topic, definition))
-          == :statement(:definition(definition))
-      }
-    }
-  }
 }

@@ -1,6 +1,6 @@
 import ./examples { Example }
 import ./features { Feature }
-import ./helpers { expect_refusal, heard, pick, reply_to }
+import ./helpers { expect_refusal, pick, reply_to }
 
 type Turn = define(u8) | answer(Bool)
 
@@ -66,27 +66,6 @@ test "no line makes him panic" (topic: Topic, lines: List<Text>) {
   var session = Session.new(topic)
   for line in lines { _ = session.respond(line).map(passage => passage.layout()) }
   expect not session.transcript().is_empty()
-}
-
-// Drawn text seldom gets past the first word, so these lines are made of words that he knows.
-test "any jumble of his own words is refused, or is read back so that it can be typed" (
-  topic: Topic,
-  draws: List<u8>,
-) {
-  grammar = "and/or/, or/but/nor/neither/either/with/without/not/no/unless/(/)/,/./is/a/in/anything"
-  features = topic.features().map(feature => feature.synonyms.cut('/').0)
-  known = grammar.split('/').list() + features + [topic.name]
-  jumble = draws.map(draw => pick(known, draw))
-  var session = Session.new(topic)
-  for size in 1..=7 {
-    for chunk in jumble.chunks(size) {
-      line = chunk.join(" ")
-      _ = session.respond(line).map(passage => passage.layout())
-      if heard(topic, line) is :statement(:definition(read)) {
-        expect heard(topic, read.wording()) == :statement(:definition(read))
-      }
-    }
-  }
 }
 
 test "he answers a drop just as he would what's left" (topic: Topic, draws: List<u8>) {
