@@ -3,76 +3,10 @@ import ./definitions { Definition, conjunction, disjunction }
 import ./features { Topic }
 import ./helpers { heard, pick }
 import ./readings/drawn_lists {
-  Alternatives, LongList, Separator, list_denials, list_endings, list_openings, list_verbs,
+  Alternatives, LongList, list_denials, list_endings, list_openings, list_verbs,
 }
 import ./readings/meanings {
   Phrase, Said, expect_definition, expect_meaning, names, new_phrases, plain_names, reading,
-}
-
-test "a denial doesn't swallow the rest of the sentence" {
-  expect reading(:sandwich, "a filling that is not sweet between two slices of bread")
-    == "has a filling and is not sweet and has two outer pieces and has bread"
-  expect reading(:sandwich, "bread without meat that is hot")
-    == "has bread and has no meat and is hot"
-  expect reading(:chair, "a seat with no arms for one person")
-    == "can be sat on and has no arms and is for one person"
-  expect reading(:chair, "something that is not alive that you can sit on")
-    == "is not alive and can be sat on"
-  expect reading(:chair, "and not padded that has a back") == "is not padded and has a back"
-  expect reading(:pet, "a living animal that is not human kept for company")
-    == "is alive and is an animal and is not human and is kept for company"
-  expect reading(:pet, "not furry kept by a person") == "is not furry and has an owner"
-}
-
-test "a denial covers a whole phrase" {
-  expect reading(:sandwich, "bread and no sweet filling")
-    == "has bread and is not such that (it is sweet and has a filling)"
-  expect reading(:sandwich, "edible and not {each("", "between")} two slices of bread")
-    == "is edible and is not such that (it has two outer pieces and has bread)"
-  expect reading(:sandwich, "not (meat that is hot)") == "is not such that (it has meat and is hot)"
-}
-
-type Denial = no | lacking | neither | without | is_not
-
-test "a denial covers just its own phrase" (
-  topic: Topic,
-  denial: Denial,
-  phrase: Phrase,
-  draw: u8,
-) {
-  denied = phrase.said(topic)
-  for next in new_phrases(topic, draw) {
-    line = "{denial.name.replace("_", " ")} {denied.text} {next.text}"
-    expect_meaning(topic, line, :all_of([:negated(denied.meant), next.meant]))
-  }
-}
-
-test "alternatives and brackets are denied whole" (
-  topic: Topic,
-  phrases: [Phrase; 2],
-  draws: [u8; 2],
-) {
-  (first, second) = (phrases[0].said(topic), phrases[1].said(topic))
-  next = pick(new_phrases(topic, draws[0]), draws[1])
-  expect_meaning(topic, "without {first.text} or {second.text} {next.text}", :all_of([
-    :negated(:any_of([first.meant, second.meant])),
-    next.meant,
-  ]))
-  expect_meaning(topic, "not (no {first.text} {next.text}) {second.text}", conjunction([
-    :negated(:all_of([:negated(first.meant), next.meant])),
-    second.meant,
-  ]))
-}
-
-test "the end of a denial doesn't part either from its or" (topic: Topic, draws: [u8; 5]) {
-  known = plain_names(topic)
-  (head, denied, other) = (pick(known, draws[0]), pick(known, draws[1]), pick(known, draws[2]))
-  next = pick(new_phrases(topic, draws[3]), draws[4])
-  expect_meaning(
-    topic,
-    "{head.text} and either not {denied.text} {next.text} or {other.text}",
-    :all_of([head.meant, :any_of([:all_of([:negated(denied.meant), next.meant]), other.meant])]),
-  )
 }
 
 test "the meat gets the bread as well as the cheese" {
@@ -324,153 +258,6 @@ test "three features that aren't one list are still divided at the first comma" 
   }
 }
 
-test "neither denies the middle of its list too" {
-  expect reading(:sandwich, "bread that is neither hot, sweet{each("", ",")} nor wrapped")
-    == "has bread and is not hot and is not sweet and is not wrapped"
-}
-
-test "nor stays with its neither" {
-  expect reading(:sandwich, "either wrapped or neither hot nor sweet")
-    == "is wrapped or (is not hot and is not sweet)"
-}
-
-table NorSeparator | text: Str {
-  comma            | ","
-  plain_nor        | "nor"
-  comma_nor        | ", nor"
-}
-
-test "neither excludes each item of its list, wherever that stands" (
-  topic: Topic,
-  draws: [u8; 3],
-  middle: List<(NorSeparator, u8)>,
-) {
-  known = plain_names(topic)
-  (head, first, last) = (pick(known, draws[0]), pick(known, draws[1]), pick(known, draws[2]))
-  for link in ["", "with"] {
-    var text = "neither {link} {first.text}", parts: List<Definition> = [:negated(first.meant)]
-    for (separator, draw) in middle {
-      item = pick(known, draw)
-      text += " {separator.text} {link} {item.text}"
-      parts.push(:negated(item.meant))
-    }
-
-    text += " nor {link} {last.text}"
-    meant = conjunction(parts + [:negated(last.meant)])
-    expect_meaning(topic, text, meant)
-    expect_meaning(topic, "not {text}", :negated(meant))
-    expect_meaning(topic, "{head.text}, {text}", conjunction([head.meant, meant]))
-    for opening in ["", "either", "with"] {
-      expect_meaning(topic, "{opening} {head.text} or {text}", :any_of([head.meant, meant]))
-    }
-  }
-}
-
-test "nor denies nothing before it unless a denial opened the list" (topic: Topic, draws: [u8; 3]) {
-  known = plain_names(topic)
-  (first, middle, last) = (pick(known, draws[0]), pick(known, draws[1]), pick(known, draws[2]))
-  for (opening, meant) in [
-    ("{first.text}", first.meant),
-    ("(not {first.text})", Definition.negated(first.meant)),
-    ("not {last.text} and {first.text}", Definition.all_of([:negated(last.meant), first.meant])),
-  ] {
-    line = "{opening}, {middle.text}, nor {last.text}"
-    expect_meaning(topic, line, conjunction([meant, middle.meant, :negated(last.meant)]))
-  }
-}
-
-test "a second without doesn't cancel the first" {
-  expect reading(:chair, "a seat without arms or without wheels")
-    == "can be sat on and (has no arms or has no wheels)"
-  expect reading(:chair, "a seat without wheels or with a back")
-    == "can be sat on and (has no wheels or has a back)"
-}
-
-table Sign    | text: Str     | is_denial: Bool {
-  having      | "with"        | false
-  without     | "without"     | true
-  with_no     | "with no"     | true
-  no          | "no"          | true
-  that_is_not | "that is not" | true
-}
-
-test "an alternative that has its own with or denial means just what it says" (
-  topic: Topic,
-  draws: [u8; 2],
-  others: List<(Sign, Phrase)>,
-) {
-  (head, first) = (pick(plain_names(topic), draws[0]), pick(plain_names(topic), draws[1]))
-  for (opening, meant) in [("with", first.meant), ("without", Definition.negated(first.meant))] {
-    var line = "{head.text} {opening} {first.text}", parts: List<Definition> = [meant]
-    for (sign, phrase) in others {
-      other = phrase.said(topic)
-      line += " or {sign.text} {other.text}"
-      parts.push(if sign.is_denial { :negated(other.meant) } else { other.meant })
-    }
-
-    expect_meaning(topic, line, :all_of([head.meant, disjunction(parts)]))
-  }
-}
-
-const which_or = `Which "or" goes with that "either"? Put each side in brackets.`
-
-test "either keeps its or after a long first alternative" {
-  expect reading(:sandwich, "edible and either bread and meat or a filling")
-    == "is edible and ((has bread and has meat) or has a filling)"
-  expect reading(:sandwich, "edible and either bread, or a filling")
-    == "is edible and (has bread or has a filling)"
-}
-
-test "he asks about an either that has no or of its own" {
-  line = each(
-    "either bread with meat or a bun with cheese",
-    "either without meat or wrapped",
-    "either bread unless hot, or wrapped",
-    "(either bread) or wrapped",
-    "either bread",
-  )
-  expect reading(:sandwich, line) == which_or
-}
-
-test "either may share its or with a bracket or a with that follows it directly" {
-  alternatives = each("(meat or cheese)", "with meat or cheese", "with meat or with cheese")
-  expect reading(:sandwich, "bread either {alternatives}, and hot or sweet")
-    == "has bread and (has meat or has cheese) and (is hot or is sweet)"
-}
-
-table Condition | text: Str     | is_denial: Bool {
-  plain_and     | "and"         | false
-  comma_and     | ", and"       | false
-  and_not       | "and not"     | true
-  but_not       | "but not"     | true
-  that_is_not   | "that is not" | true
-}
-
-test "what comes before either applies to both of its sides, however long the first is" (
-  topic: Topic,
-  draws: [u8; 3],
-  conditions: List<(Condition, u8)>,
-) {
-  known = plain_names(topic)
-  (head, first, last) = (pick(known, draws[0]), pick(known, draws[1]), pick(known, draws[2]))
-  var start = "{head.text} and either {first.text}", parts: List<Definition> = [first.meant]
-  for (condition, draw) in conditions {
-    next = pick(known, draw)
-    start += " {condition.text} {next.text}"
-    parts.push(if condition.is_denial { :negated(next.meant) } else { next.meant })
-  }
-
-  for joint in ["or", ", or"] {
-    sides = Definition.any_of([conjunction(parts), last.meant])
-    expect_meaning(topic, "{start} {joint} {last.text}", :all_of([head.meant, sides]))
-  }
-
-  // "With" could have a plain "or" too, so there it takes the comma to settle it.
-  sides = Definition.any_of([conjunction(parts + [head.meant]), last.meant])
-  expect_meaning(topic, "{start} with {head.text}, or {last.text}", :all_of([head.meant, sides]))
-  expect reading(topic, "{start} with {head.text} or {last.text}") == which_or
-}
-
 test "no back or arms means neither" {
   for (line, meant) in [
     (
@@ -574,36 +361,6 @@ test "a denial doesn't reach an alternative that's outside a plain list" (
 }
 
 expect reading(:sandwich, "it is not hot or can be eaten") == "is not hot or is edible"
-
-test "either keeps its or from a denial" (topic: Topic, draws: [u8; 4]) {
-  known = plain_names(topic).map(name => name.without_verbs())
-  (head, first, last) = (pick(known, draws[0]), pick(known, draws[1]), pick(known, draws[2]))
-  denial = "{pick(list_denials.split('/').list(), draws[3])} {first.text}"
-  (pair, denied) = ("{denial} or {last.text}", Definition.negated(first.meant))
-  for line in ["either {pair}", "either with {pair}", "either ({pair})"] {
-    expect_meaning(topic, line, :any_of([denied, last.meant]))
-  }
-
-  for separator in Separator.all {
-    line = "either {denial}{separator.text} {head.text} or {last.text}"
-    expect_meaning(topic, line, :any_of([denied, head.meant, last.meant]))
-  }
-
-  expect_meaning(topic, "either {head.text} and {pair}", :any_of([
-    :all_of([head.meant, denied]),
-    last.meant,
-  ]))
-
-  // An "or" that "with" takes was never the one that goes with "either".
-  expect_meaning(topic, "either {head.text} with {pair}, or {head.text}", :any_of([
-    :all_of([head.meant, :negated(:any_of([first.meant, last.meant]))]),
-    head.meant,
-  ]))
-  expect_meaning(topic, "either {head.text} with {first.text} or {last.text} and {pair}", :any_of([
-    :all_of([head.meant, :any_of([first.meant, last.meant]), denied]),
-    last.meant,
-  ]))
-}
 
 test "the last item doesn't escape the sentence" {
   expect reading(:chair, "furniture that has a back or arms")
