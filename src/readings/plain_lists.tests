@@ -13,7 +13,7 @@ type PlainList =
 fn PlainList.said(self, topic: Topic) -> Said {
   match self {
     :features(list, has_last_comma) => {
-      // "A or B, or C" is a list only if no phrase follows, so "a long list stays whole" has those.
+      // "A or B, or C" is a list only if no phrase follows, so serial_commas.tests has those.
       is_serial = has_last_comma and list.earlier.last() is some((_, :comma))
       list.said(topic, if is_serial { ", or" } else { " or" })
     }
