@@ -45,6 +45,5 @@ fn describes_thing(line: [Token], at: Size) -> Bool {
 }
 
 fn is_joining(token: Token) -> Bool {
-  token.kind is :joint(_) | :comma | :unless | :open
-    or token.words.last() is some("either" | "neither" | "nor")
+  token.kind is :joint(_) | :comma | :unless | :open | :either | :negation(:neither | :nor)
 }

@@ -1,7 +1,5 @@
 // Works out which joining word each comma stands for.
-import ./tokens { Joint, Token }
-
-const nor: List<Text> = ["nor"]
+import ./tokens { Joint, Token, nor, starts_nor }
 
 // Reads "neither hot, sweet nor wrapped" as "neither hot nor sweet nor wrapped".
 pub fn resolve_nors(edit line: List<Token>) {
@@ -9,8 +7,7 @@ pub fn resolve_nors(edit line: List<Token>) {
   typed = replace(edit line, [])
   for at, token in take typed {
     if commas.has(at) {
-      line.push(Token { kind: :joint(:tight_and), words: nor })
-      line.push(Token { kind: :negation, words: nor })
+      for kind in nor { line.push(Token { kind }) }
     } else {
       line.push(token)
     }
@@ -23,14 +20,14 @@ fn commas_for_nor(line: [Token]) -> Set<Int> {
   var since_denial: List<Int>? = none
   for at, token in line {
     match token.kind {
-      :negation => since_denial = List<Int>()
+      :negation(_) => since_denial = List<Int>()
       :comma => if edit since_denial is some(commas) { commas.push(at) }
-      :joint(_) | :unless => if since_denial.take() is some(commas) and token.is_nor() {
+      :joint(_) | :unless => if since_denial.take() is some(commas) and starts_nor(line, at) {
         found.extend(commas)
       }
       :open => outer.push(since_denial.take())
       :close => if outer.pop() is some(commas) { since_denial = commas }
-      :either | :feature(_, _) | :list_or => {}
+      :either | :with | :without | :feature(_, _) | :list_or => {}
     }
   }
 
@@ -53,11 +50,11 @@ fn resolve_where(edit line: List<Token>, is_wanted: fn(Joint) -> Bool) {
     match line[at].kind {
       :comma => if is_wanted(next) { line[at].kind = :joint(next) }
       :joint(joint) => next = joint
-      :either | :unless => next = :tight_and
+      :either | :with | :without | :unless => next = :tight_and
       :close => outer.push(replace(edit next, :tight_and))
       // The parser reports a bracket that has no partner.
       :open => if outer.pop() is some(joint) { next = joint }
-      :feature(_, _) | :negation | :list_or => {}
+      :feature(_, _) | :negation(_) | :list_or => {}
     }
   }
 }

@@ -3,7 +3,7 @@ import ./phrasing { continues_phrase, ends_phrase, is_feature, phrase_end, phras
 import ./tokens { Token }
 import ./words { is_article }
 
-// Makes a plain "or" of each ", or" that's in a list, so that it doesn't divide the line.
+// Makes a tight "or" of each ", or" that's in a list, so that it doesn't divide the line.
 pub fn mark_serial_commas(edit line: List<Token>) {
   for at in 0..line.size {
     if is_serial_comma(line, at) { line[at].kind = :joint(:tight_or) }
@@ -51,7 +51,7 @@ fn is_mid_phrase(line: [Token], at: Size) -> Bool {
 // Whether this feature is neither denied nor joined to another condition.
 fn is_whole_alternative(line: [Token], at: Size) -> Bool {
   previous = line.get(at - 1)?.kind
-  if previous is some(:feature(_, _) | :negation | :close | :joint(:tight_and)) { return false }
+  if previous is some(:feature(_, _) | :negation(_) | :close | :joint(:tight_and)) { return false }
 
   next = line.get(at + 1)?.kind else return true
   not next.starts_term() and next is not :joint(:tight_and)
@@ -77,7 +77,7 @@ pub fn mark_plain_lists(edit line: List<Token>, kept: Set<Int>) {
 fn plain_list_separators(line: [Token], start: Size, kept: Set<Int>) -> List<Int> {
   require start < line.size
 
-  is_denied = follows_denial(line, start)
+  is_denied = line.get(start - 1)?.kind == :negation(:plain)
   if not (is_feature(line, start) and (is_denied or follows_verb(line[start]))) { return [] }
 
   // A comma isn't part of the list until an "or" comes after it.
@@ -105,12 +105,6 @@ fn plain_list_separators(line: [Token], start: Size, kept: Set<Int>) -> List<Int
   if found is [only] and is_comma_or(line, only) { [] } else { found }
 }
 
-fn follows_denial(line: [Token], at: Size) -> Bool {
-  line.get(at - 1) is some(previous)
-    and previous.kind is :negation
-    and previous.words.any(word => word is "no" | "not" | "lacks" | "lacking")
-}
-
 fn follows_verb(token: Token) -> Bool {
   token.padding.any(word => word is "is" | "are" | "be" | "has" | "have" | "contains")
 }
@@ -136,7 +130,7 @@ pub fn bracket_opening_list(edit line: List<Token>) {
 
 // If the line opens with single features that are joined by "or", returns where they end.
 fn opening_list_end(line: [Token]) -> Size? {
-  start = if line.first()?.kind == :either { 1 } else { 0 }
+  start = if line.first()?.kind is some(:either | :with) { 1 } else { 0 }
   if not is_feature(line, start) { return none }
 
   var end = start + 1, ends_with_or = false

@@ -6,7 +6,7 @@ import ./definitions { Definition, conjunction, disjunction, max_levels }
 import ./features { Topic }
 import ./lists
 import ./phrasing
-import ./tokens { Joint, Kind, Token }
+import ./tokens { Denial, Joint, Kind, Token, starts_nor }
 
 pub type Problem =
   | unknown_word(Text)
@@ -50,7 +50,8 @@ fn read_tokens(topic: Topic, line: [Text]) -> List<Token> {
   commas.resolve_ands(edit found)
 
   lists.mark_serial_commas(edit found)
-  kept = if line.has("either") { ors_kept_by_either(found) } else { Set<Int>() }
+  has_either = found.any(token => token.kind is :either)
+  kept = if has_either { ors_kept_by_either(found) } else { Set<Int>() }
   lists.mark_plain_lists(edit found, kept)
 
   // What any other comma stands for depends on which "or"s the lists have taken.
@@ -92,10 +93,6 @@ fn Parser.whole_line(edit self) -> Definition {
 
 fn Parser.peek(self) -> Kind? { @tokens.get(@at)?.kind }
 
-fn Parser.previous(self) -> Token {
-  @tokens.get(@at - 1) else panic("a token has just been eaten")
-}
-
 fn Parser.is_at_term(self) -> Bool { @peek() is some(next) and next.starts_term() }
 
 fn Parser.is_at_list(self) -> Bool { @tokens.get(@at) is some(next) and next.starts_list }
@@ -135,13 +132,17 @@ fn Parser.series(edit self, joint: Joint) -> Definition {
 fn Parser.term(edit self, is_denied: Bool) -> Definition {
   max_depth 4 * max_groups  // "Without (" is four tokens.
 
-  if @eat(:negation) { return @denial() }
+  if @peek() is some(:negation(denial)) {
+    @at += 1
+    return @denial(denial)
+  }
 
-  if @eat(:either) {
-    if @previous().words is ["either"] { return @either(is_denied) }
+  if @eat(:either) { return @either(is_denied) }
 
-    // "With" and "without" can do without an "or".
-    is_without = is_denied and @previous().words is ["without"]
+  // "With" and "without" can do without an "or".
+  if @peek() is some(:with | :without) {
+    is_without = is_denied and @peek() == :without
+    @at += 1
     first = @term(is_denied)
     return @alternatives(first, is_denied, is_without)
   }
@@ -167,10 +168,9 @@ fn Parser.bracketed(edit self) -> Definition {
 }
 
 // What follows a "not" or the like. "Neither hot nor sweet" is all one term.
-fn Parser.denial(edit self) -> Definition {
-  takes_nor = @previous().words is ["neither"]
+fn Parser.denial(edit self, denial: Denial) -> Definition {
   var parts: List<Definition> = [:negated(@term(is_denied: true))]
-  while takes_nor and @tokens.get(@at) is some(next) and next.is_nor() {
+  while denial is :neither and starts_nor(@tokens, @at) {
     @at += 2
     parts.push(:negated(@term(is_denied: true)))
   }
@@ -185,11 +185,17 @@ fn Parser.alternatives(
   is_without: Bool = false,
 ) -> Definition {
   var parts: List<Definition> = [first]
-  while not (is_without and phrasing.has_own_sign(@tokens, @at + 1)) and @eat(:joint(:tight_or)) {
+  while not (is_without and has_own_sign(@tokens, @at + 1)) and @eat(:joint(:tight_or)) {
     parts.push(@term(is_denied))
   }
 
   disjunction(parts)
+}
+
+// Whether the alternative that starts here says for itself if it's wanted, and so isn't denied by
+// an earlier "without".
+fn has_own_sign(line: [Token], at: Int) -> Bool {
+  line.get(at)?.kind is some(:negation(_) | :with | :without)
 }
 
 // What follows "either". Its first side runs as far as its "or".

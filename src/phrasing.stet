@@ -14,13 +14,6 @@ pub fn ends_phrase(line: [Token], at: Size) -> Bool {
   not (line.get(at + 1) is some(next) and continues_phrase(next))
 }
 
-// Whether the alternative that starts here says for itself if it's wanted, and so isn't denied by
-// an earlier "without".
-pub fn has_own_sign(line: [Token], at: Int) -> Bool {
-  token = line.get(at) else return false
-  token.kind is :negation or token.words is ["with" | "without"]
-}
-
 // If a phrase ends just before here, returns where it starts.
 pub fn phrase_start(line: [Token], end: Size) -> Size? {
   for at in reverse 0..end {

@@ -9,21 +9,30 @@ pub data Token {
   starts_list: Bool = false,  // whether it's the first feature of a plain list
 }
 
-// "Nor" makes two tokens: "and", and then "not".
-pub fn Token.is_nor(self) -> Bool { @words.has("nor") }
-
 pub type Kind =
   | feature(Feature, is_present: Bool)
   | joint(Joint)
   | list_or  // This joins two phrases of a plain list.
-  | negation
-  | either  // This starts a run of alternatives that belong together.
+  | negation(Denial)
+  | either  // This and the next two start a run of alternatives that belong together.
+  | with
+  | without
   | unless
   | comma
   | open
   | close
 
-pub fn Kind.starts_term(self) -> Bool { self is :feature(_, _) | :negation | :either | :open }
+pub fn Kind.starts_term(self) -> Bool {
+  self is :feature(_, _) | :negation(_) | :either | :with | :without | :open
+}
+
+// Only a plain denial, such as "no" or "lacks", can start a plain list.
+pub type Denial = plain | neither | nor
+
+// "Nor" makes two tokens: "and", and then its denial.
+pub const nor: List<Kind> = [:joint(:tight_and), :negation(:nor)]
+
+pub fn starts_nor(line: [Token], at: Size) -> Bool { line.get(at + 1)?.kind == :negation(:nor) }
 
 // A loose joint follows a comma, and so joins all that's on each side of it.
 pub type Joint = loose_or | loose_and | tight_or | tight_and
@@ -61,7 +70,7 @@ fn after_pause(spellings: Str, kinds: [Kind]) -> List<Phrase> {
 fn vocabulary(topic: Topic) -> List<Phrase> {
   var known = phrases(padding, [])
   if topic is :sandwich {
-    known += phrases("can not be eaten", [:negation, :feature(:edible, true)])
+    known += phrases("can not be eaten", [:negation(:plain), :feature(:edible, true)])
   }
 
   if topic is :pet {
@@ -75,10 +84,13 @@ fn vocabulary(topic: Topic) -> List<Phrase> {
   known += phrases("or", [:joint(:tight_or)])
   known += phrases(";/but", [:joint(:loose_and)]) + after_pause("and/but", [:joint(:loose_and)])
   known += after_pause("or", [:joint(:loose_or)])
-  known += phrases("not/no/neither/lacks/lacking", [:negation])
-  known += phrases("nor/, nor", [:joint(:tight_and), :negation])
-  known += phrases("either/with", [:either])
-  known += phrases("without", [:either, :negation, :either])  // That is, "with none of".
+  known += phrases("not/no/lacks/lacking", [:negation(:plain)])
+  known += phrases("neither", [:negation(:neither)]) + phrases("nor/, nor", nor)
+  known += phrases("either", [:either]) + phrases("with", [:with])
+
+  // "Without" starts two runs. The inner one is denied, and the outer one takes any alternative
+  // that has its own sign, as the last one in "without arms or legs or with wheels" does.
+  known += phrases("without", [:without, :negation(:plain), :without])
   known += phrases(exceptions, [:unless]) + after_pause(exceptions, [:unless])
   known += phrases(",", [:comma]) + phrases("(", [:open]) + phrases(")", [:close])
   for feature in topic.features() {
