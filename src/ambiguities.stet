@@ -1,4 +1,5 @@
 // Wordings that he refuses to read, since they could mean either of two things.
+import ./features { abilities }
 import ./phrasing { ends_phrase }
 import ./tokens { Token }
 import ./words { is_article }
@@ -7,13 +8,18 @@ import ./words { is_article }
 pub fn has_optional_feature(line: [Text]) -> Bool {
   for at in 0..line.size {
     match line[at..] {
-      ["can", "be", "eaten", ..] | ["can", "be", "sat", "on", ..] => {}
-      ["can", "have" | "be", ..] | ["not", "have", "to", ..] => return true
+      ["can", "have" | "be", ..] if not starts_with_ability(line[at + 1..]) => return true
+      ["not", "have", "to", ..] => return true
       else => {}
     }
   }
 
   false
+}
+
+// Whether these words, which follow a "can", make it part of a feature's name.
+fn starts_with_ability(rest: [Text]) -> Bool {
+  abilities.any(ability => rest.first_items(ability.after_can.size) == ability.after_can)
 }
 
 // Whether the line mentions a human who might not be the thing that's being defined.

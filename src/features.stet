@@ -60,3 +60,15 @@ pub fn Topic.features(self) -> List<Feature> {
 pub fn Feature.phrase(self, is_present: Bool) -> Str {
   if is_present { @present } else { @absent }
 }
+
+// A name that starts with "can", as "can be eaten" does. It doesn't make its feature optional.
+pub data Ability { feature: Feature, after_can: List<Text> }
+
+pub const abilities: List<Ability> = Feature.all.flat_map(feature => abilities_of(feature))
+
+fn abilities_of(feature: Feature) -> List<Ability> {
+  "{feature.present}/{feature.synonyms}".split('/').filter_map(name => {
+    rest = try name.strip_prefix("can ")
+    Ability { feature, after_can: rest.words().map(word => "{word}") }
+  })
+}

@@ -1,5 +1,5 @@
 // Finds the features and the joining words in a typed definition.
-import ./features { Feature, Topic }
+import ./features { Ability, Feature, Topic, abilities }
 
 pub data Token {
   kind: Kind,
@@ -69,10 +69,6 @@ fn after_pause(spellings: Str, kinds: [Kind]) -> List<Phrase> {
 
 fn vocabulary(topic: Topic) -> List<Phrase> {
   var known = phrases(padding, [])
-  if topic is :sandwich {
-    known += phrases("can not be eaten", [:negation(:plain), :feature(:edible, true)])
-  }
-
   if topic is :pet {
     known += phrases("by a person/by a human/its own", [])
     for next_word in ["in", "at", "indoors"] {
@@ -98,7 +94,20 @@ fn vocabulary(topic: Topic) -> List<Phrase> {
     known += phrases(feature.opposites, [:feature(feature, false)])
   }
 
+  for ability in abilities {
+    if ability.feature.topic == topic { known.push(denial_of(ability)) }
+  }
+
   known
+}
+
+// "Cannot" puts its "not" in the middle of a name such as "can be eaten", where the name would no
+// longer be found. So the denied name is a phrase of its own, which is read as "not edible" is.
+fn denial_of(ability: Ability) -> Phrase {
+  Phrase {
+    words: ["can", "not"] + ability.after_can,
+    kinds: [:negation(:plain), :feature(ability.feature, true)],
+  }
 }
 
 // Drops an opening such as "a sandwich is" or "something is a sandwich if".
