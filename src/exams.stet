@@ -48,14 +48,12 @@ pub fn Exam.new(take cabinet: List<Example>, definition: Definition) -> Exam {
 // The case that the examiner is pressing, or none if he has nothing left.
 pub fn Exam.objection(self) -> Example? {
   claim (result is none) == every example in @cabinet { not conflicts(@position, example) }
-  claim if result is some(raised) { conflicts(@position, raised) }
-  claim if result is some(raised) { is_first_worst(@position, @cabinet, raised) }
   claim result == pressed_case(self)
 
   @position.most_embarrassing(@cabinet)
 }
 
-// The case that he's pressing, for the claims.
+// The case that he has to press, for the claims: the first of the worst conflicts.
 pub spec fn pressed_case(exam: Exam) -> Example? {
   exam.cabinet.first_where(example => is_first_worst(exam.position, exam.cabinet, example))
 }

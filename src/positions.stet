@@ -43,6 +43,7 @@ pub spec fn conflicts(position: Position, example: Example) -> Bool {
   contradicts(position, example) or offends(position, example)
 }
 
+// A contradiction is worse than an offense. Of two cases of one kind, the surer is worse.
 spec fn is_worse(position: Position, example: Example, other: Example) -> Bool {
   if contradicts(position, example) == contradicts(position, other) {
     example.certainty > other.certainty
@@ -51,7 +52,7 @@ spec fn is_worse(position: Position, example: Example, other: Example) -> Bool {
   }
 }
 
-// No conflict in the cabinet is worse than this one, and none before it is as bad.
+// This case is in the cabinet and conflicts. No conflict is worse, and none before it is as bad.
 pub spec fn is_first_worst(position: Position, cabinet: [Example], raised: Example) -> Bool {
   conflicts(position, raised)
     and cabinet.find(raised) is some(place)
@@ -79,26 +80,10 @@ fn Position.embarrassment(self, example: Example) -> Int {
 
 pub fn Position.most_embarrassing(self, cabinet: [Example]) -> Example? {
   claim (result is none) == every example in cabinet { not conflicts(self, example) }
-  claim if result is some(raised) { cabinet.has(raised) and conflicts(self, raised) }
 
-  // A contradiction comes first, and otherwise the case that he's surest of.
-  claim if result is some(raised) {
-    every other in cabinet {
-      if contradicts(self, other) {
-        contradicts(self, raised) and raised.certainty >= other.certainty
-      } else if offends(self, other) {
-        contradicts(self, raised) or raised.certainty >= other.certainty
-      }
-    }
-  }
-
-  // A tie goes to the case that's first in the cabinet.
+  // The case conflicts, so he never nags about one on which the student and the definition agree. A
+  // contradiction comes first, then the case that he's surest of, and then the cabinet's order.
   claim if result is some(raised) { is_first_worst(self, cabinet, raised) }
-
-  // He never nags about a case on which the student and the definition agree.
-  claim if result is some(raised) {
-    @rulings.get(raised.name) != @definition.admits(raised.features)
-  }
 
   cabinet.filter(example => @misjudges(example)).max_by(example => @embarrassment(example))
 }
