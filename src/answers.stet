@@ -1,46 +1,49 @@
 // Recognizes the ways to answer him: a yes or a no, a ruling, and an answer that has a reason.
 import ./features { Topic }
 import ./tokens
-import ./words
+import ./words { has_dash_after, is_article }
 
 const ways_to_say_yes = "yes/y/certainly/of course/obviously"
 const ways_to_say_no = "no/n/certainly not/of course not/obviously not"
 
-// Reads a line that's just a yes or a no, such as "n" or "of course", and not a sentence.
-pub fn read_yes_or_no(line: [Text]) -> Bool? {
-  whole = line.join(" ")
+// Reads a line that's just a yes or a no, such as "n" or "of course", and not a sentence. `whole`
+// is its words, joined by spaces.
+pub fn read_yes_or_no(whole: Str) -> Bool? {
   if ways_to_say_yes.split('/').has(whole) { return true }
   if ways_to_say_no.split('/').has(whole) { return false }
   none
 }
 
 // A line that has the form of a ruling, whether or not he knows its subject.
-pub data RulingLine {
-  subject: List<Text>,  // with no articles
-  counts: Bool,
-}
+pub data RulingLine { subject: [Text], counts: Bool }
 
 // Reads "[yes,] SUBJECT is [a sandwich]" or "[no,] SUBJECT is not [a sandwich]".
 pub fn read_ruling(topic: Topic, line: [Text]) -> RulingLine? {
-  if words.is_article(try line.last()) { return none }
+  if is_article(try line.last()) { return none }
 
-  var subject = words.without_articles(line)
-  _ = drop_last(edit subject, topic.name)
-  counts = not drop_last(edit subject, "not")
-  if not drop_last(edit subject, "is") { return none }
+  sentence = before_last(line, topic.name) else line
+  before_not = before_last(sentence, "not")
+  counts = before_not is none
+  var subject = try before_last(before_not else sentence, "is")
 
-  if subject.first() is some("yes" | "no") {
-    if (subject.remove(0) == "yes") != counts { return none }
-    if subject.first() is some("," | ";") { _ = subject.remove(0) }
+  (agreeing, disagreeing) = if counts { ("yes", "no") } else { ("no", "yes") }
+  if after_first(subject, disagreeing) is not none { return none }
+  if after_first(subject, agreeing) is some(rest) {
+    subject = after_first(rest, ",") else after_first(rest, ";") else rest
   }
 
-  if subject.is_empty() { none } else { RulingLine { subject, counts } }
+  if subject.all(word => is_article(word)) { none } else { RulingLine { subject, counts } }
 }
 
-fn drop_last(edit line: List<Text>, word: Str) -> Bool {
-  if line.last() != word { return false }
-  _ = line.pop()
-  true
+// These two return the rest of a line that ends or starts with the word. Articles don't count.
+fn before_last(line: [Text], wanted: Str) -> [Text]? {
+  at = try line.find_last_where(word => not is_article(word))
+  if line[at] == wanted { line[..at] } else { none }
+}
+
+fn after_first(line: [Text], wanted: Str) -> [Text]? {
+  at = try line.find_where(word => not is_article(word))
+  if line[at] == wanted { line[at + 1..] } else { none }
 }
 
 // Whether the line is a ruling that ends by naming the topic, as "pizza is a sandwich" does.
@@ -58,11 +61,10 @@ pub fn has_reason(topic: Topic, line: [Text], typed: Str) -> Bool {
 
     // Quotation marks stay in here, so `"no" - sweet` is a definition, as `no sweet` is. They come
     // out below, since it's a rule that they don't hide a verdict. There's no such rule for "no".
-    ["no", _, ..] => words.has_dash_after(typed, "no") or explains_no(topic, line[1..])
+    ["no", _, ..] => has_dash_after(typed, "no") or explains_no(topic, line[1..])
     else => verdict_ends(topic, line).any(end => {
       if end >= line.size { return false }
-      words.has_dash_after(typed.replace(`"`, ""), line[..end].join(" "))
-        or explains_verdict(line[end..])
+      has_dash_after(typed.replace(`"`, ""), line[..end].join(" ")) or explains_verdict(line[end..])
     })
   }
 }

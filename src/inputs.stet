@@ -30,11 +30,13 @@ pub fn read(topic: Topic, cabinet: [Example], typed: Str) -> Input {
   claim if result is :statement(:ruling(example, _)) { cabinet.has(example) }
 
   line = words.split(typed)
+  whole = line.join(" ")
   if line.is_empty() { return :blank }
-  if read_command(line) is some(command) { return :command(command) }
-  if line is ["reverse"] { return :statement(:reversal) }
+  if read_command(whole) is some(command) { return :command(command) }
+  if whole == "reverse" { return :statement(:reversal) }
   if line is ["drop", ..] { return read_drop(topic, line[1..]) }
-  if read_answer(topic, cabinet, line) is some(answer) { return :statement(answer) }
+  if answers.read_yes_or_no(whole) is some(counts) { return :statement(:answer(counts)) }
+  if read_known_ruling(topic, cabinet, line) is some(ruling) { return :statement(ruling) }
   if answers.has_reason(topic, line, typed) { return :unclear(:qualified_answer) }
 
   // "Anything with bread is a sandwich" has the form of a ruling, but it's a definition.
@@ -46,27 +48,27 @@ pub fn read(topic: Topic, cabinet: [Example], typed: Str) -> Input {
   read_definition(topic, line)
 }
 
-fn read_command(line: [Text]) -> Command? {
-  whole = line.join(" ")
+fn read_command(whole: Str) -> Command? {
   Command.all.first_where(command => command.spellings.split('/').has(whole))
 }
 
-// Reads a yes or a no, or a ruling on "it" or on an example in the cabinet.
-fn read_answer(topic: Topic, cabinet: [Example], line: [Text]) -> Statement? {
+// Reads a ruling on "it", or on an example in the cabinet.
+fn read_known_ruling(topic: Topic, cabinet: [Example], line: [Text]) -> Statement? {
   claim if result is some(:ruling(example, _)) { cabinet.has(example) }
 
-  if answers.read_yes_or_no(line) is some(counts) { return :answer(counts) }
-
   ruling = try answers.read_ruling(topic, line)
-  if ruling.subject == ["it"] { return :answer(ruling.counts) }
+  subject = without_articles(ruling.subject)
+  if subject == ["it"] { return :answer(ruling.counts) }
   for example in cabinet {
-    if words.without_articles(words.split(example.name)) == ruling.subject {
+    if without_articles(words.split(example.name)) == subject {
       return :ruling(example, ruling.counts)
     }
   }
 
   none
 }
+
+fn without_articles(line: [Text]) -> List<Text> { line.filter(word => not words.is_article(word)) }
 
 fn read_drop(topic: Topic, rest: [Text]) -> Input {
   clause = parser.parse_clause(topic, rest) catch e {

@@ -193,15 +193,15 @@ fn prompt(exam: Exam) -> List<Passage> {
 // The student's own words, tidied for print.
 fn spoken(statement: Statement, line: Str) -> Text {
   match statement {
-    :answer(counts) if answers.read_yes_or_no(words.split(line)) is not none => if counts {
-      "Yes."
-    } else {
-      "No."
-    }
+    :answer(counts) if is_yes_or_no(line) => if counts { "Yes." } else { "No." }
     :reversal => "I reverse my ruling."
     :definition(_) | :extension(_, _) | :drop(_) | :answer(_) | :ruling(_, _) =>
       english.sentence(line)
   }
+}
+
+fn is_yes_or_no(line: Str) -> Bool {
+  answers.read_yes_or_no(words.split(line).join(" ")) is not none
 }
 
 // The printed dialogue, which ends with the student's position.

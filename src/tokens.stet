@@ -123,9 +123,20 @@ fn without_preamble(topic: Topic, line: [Text]) -> [Text] {
   }
 }
 
-fn longest_phrase(known: [Phrase], line: [Text]) -> Phrase? {
-  matches = known.filter(phrase => phrase.starts(line))
-  matches.max_by(phrase => (phrase.words.size, phrase.next_word is not none))
+// Of two phrases that both fit, the longer wins, and then the one that needs its next word.
+fn Phrase.beats(self, other: Phrase) -> Bool {
+  (@words.size, @next_word is not none) > (other.words.size, other.next_word is not none)
+}
+
+fn longest_phrase(known: [Phrase], line: [Text]) -> read Phrase? {
+  var longest: read Phrase? = none
+  for phrase in known {
+    if not phrase.starts(line) { continue }
+    if longest is some(best) and not phrase.beats(best) { continue }
+    longest = phrase
+  }
+
+  longest
 }
 
 // Whether the line starts with words that he knows, and that don't name a feature.

@@ -40,8 +40,6 @@ pub fn has_dash_after(line: Str, opening: Str) -> Bool {
 
 pub fn is_article(word: Str) -> Bool { word is "a" | "an" | "the" }
 
-pub fn without_articles(line: [Text]) -> List<Text> { line.filter(word => not is_article(word)) }
-
 expect split("It's HOT; (open-faced)...") == ["it", "is", "hot", ";", "(", "open", "faced", ")"]
 expect split("isn’t it?") == ["is", "not", "it", "?"]
 expect split(" \t. ").is_empty()
