@@ -1,25 +1,85 @@
 # Define a Sandwich
 
-An oral exam with a philosopher. You define a sandwich, a chair or a pet, and he searches his
-cabinet for the most embarrassing thing that your definition admits or excludes. When he has nothing
+This is a game for the terminal, in which you sit an oral exam with a philosopher. You define a
+sandwich, a chair or a pet, and he searches his cabinet of examples for the most embarrassing thing
+that your definition admits or excludes. He remembers everything that you concede. When he has nothing
 left, or you give up, the exam is printed as a dialogue that ends with your final position.
 
+## Sitting an exam
+Build the program, and start it with `sandwich`, `chair` or `pet`. If you name no topic, he asks
+about sandwiches.
+
     stet build
-    tmp/main          # What makes something a sandwich?
-    tmp/main chair    # or pet
+    tmp/main chair
 
-A sitting goes like this, with some of his lines cut:
+Here is a sitting. The student types three lines: `four legs and a back`, `no` and
+`unless it is alive`.
 
-    EXAMINER: What makes something a chair?
+    EXAMINER: Come in, and mind the cabinet. There is only one question, and a
+              child could answer it. What makes something a chair?
+
+              [You may say whether a thing can be sat on, is made for sitting, is
+              for one person, has legs, has four legs, has a back, has arms, is
+              furniture, is movable, is padded, is wooden, has wheels, is alive.]
+
+              [Type a definition that joins features by and, or, not and unless,
+              such as:
+              legs and (wooden or padded) unless wheels
+              Or type help.]
+
     four legs and a back
-    EXAMINER: I have here a horse. Four legs, a back, and room for one. Getting it
+
+    EXAMINER: So a thing is a chair when it has four legs and has a back.
+              I have here a horse. Four legs, a back, and room for one. Getting it
               into the cabinet was the hard part. Your definition admits it, since
               it has four legs and has a back. Is a horse a chair?
+
+              [It can be sat on, is for one person, has legs, has four legs, has a
+              back, is movable and is alive.
+              Type yes, no, or a new definition.]
+
     no
+
     EXAMINER: I am relieved to hear it. A horse is not a chair.
+              Yet your definition admits it, since it has four legs and has a
+              back. It will have to be amended.
+
+              [It can be sat on, is for one person, has legs, has four legs, has a
+              back, is movable and is alive.
+              Type a new definition, add to it (and ..., or ..., unless ...), or
+              type drop FEATURE, hint or reverse.]
+
     unless it is alive
+
     EXAMINER: The creature grows another leg. Now a thing is a chair when it has
               four legs and has a back, unless it is alive.
+              From the next drawer I take an office chair. It stands on a stalk,
+              and goes round in circles like a committee. Your definition excludes
+              it, since it lacks four legs. Is an office chair a chair?
+
+              [It can be sat on, is made for sitting, is for one person, has a
+              back, has arms, is furniture, is movable, is padded and has wheels.
+              Type yes, no, or a new definition.]
+
+If the student now types `quit`, he prints the whole dialogue, which ends like this:
+
+    THE FINAL POSITION
+    ------------------
+
+    The student came in holding that a thing is a chair when it has four legs and
+    has a back.
+    After 2 attempts, the student holds that a thing is a chair when it has four
+    legs and has a back, unless it is alive.
+
+    The student has granted:
+    * A horse is not a chair.
+
+    Result: adjourned. The definition has still to deal with an office chair.
+
+You begin by typing a definition, which joins his features with `and`, `or`, `not` and `unless`.
+`A unless B` means `A and not B`. He reads your definition back, and asks about a case that it gets
+wrong. You can rule on that case, or amend your definition, which concedes nothing. Once you've conceded
+a case, he waits for an amendment, and won't take another yes or no.
 
 | Type | To |
 |-|-|
@@ -30,33 +90,45 @@ A sitting goes like this, with some of his lines cut:
 | `undo` | take back your last amendment |
 | `yes`, `no` | rule on the case that he has asked about |
 | `a hot dog is not a sandwich` | rule on any of his examples by name |
-| `reverse` | turn the ruling under discussion into its opposite |
+| `reverse` | turn round the ruling that he's holding against you, or else the one you've just given |
 | `features`, `position`, `help` | see what you can mention, where you stand, or this list |
 | `quit` | leave with the dialogue so far |
 
-Ctrl-C ends the exam at once, with no dialogue.
+Give a yes or a no without a reason, or he'll refuse it. The end of the input counts as `quit`, while
+Ctrl-C ends the exam at once, with no dialogue. Nothing is saved.
 
-You may disagree with him about anything, and he'll hold you to it. To pass with distinction, fit
-his whole cabinet without overruling him. It can be done in all three.
+You may disagree with him about anything. Your ruling then replaces his view, he holds you to it, and
+the final position counts it as a bullet that you've bitten. You pass as soon as he has nothing left. To
+pass with distinction, fit his whole cabinet without overruling him, which can be done in all three
+topics.
 
-## Answering him
-Give your answer without a reason. A *verdict* is `it is`, `its` or `that is`, then perhaps `not`, then
-perhaps `a chair`, or whatever the topic is. Contractions count. Unless the whole line is a ruling, he
-refuses one that opens with a verdict if what comes straight after it is:
+## Check what he reads back
+He reads by fixed rules, and your definition means what he reads back. These lines are accepted, but
+probably not as you meant them. If that happens, type `undo` before you answer him, or just type a new
+definition. Brackets settle any doubt about what goes with what.
 
-- a pause, and then more words, as in `It is a chair. You can sit on it.` A pause is one of `.,:;!`, or
-  a dash, which is `--` or a `-` with a space before or after it.
-- `it`, `its` or `you`, even inside a bracket, as in `It isn't (it's alive)`.
+| Beware that | If you type | He takes it that the thing |
+|-|-|-|
+| "But" means "and". | `any animal but a human` | is an animal and is human |
+| A denial stops at "and". | `a seat without arms and wheels` | can be sat on and has no arms and has wheels |
+| "Unless" runs past a full stop. | `bread unless sweet. It is edible.` | has bread, unless it is sweet and is edible |
+| `!` and `-` deny nothing. | `bread !sweet` or `bread -sweet` | has bread and is sweet |
+| "Any" ends a plain list. | `bread with no meat or any cheese` | has bread and (has no meat or has cheese) |
+| "Kept" ends one too. | `not caged or kept for food` | is not confined or is kept for food |
+| "Neither" starts no plain list. | `neither arms or wheels` | has no arms or has wheels |
+| "Containing" starts none either. | `bread containing meat or cheese` | (has bread and has meat) or has cheese |
+| A person after "is" is the thing itself. | `an animal with an owner that is a person` | is an animal and has an owner and is human |
+| So is a person after "or". | `loved by a person or a human` | is loved or is human |
+| This is a definition, and not an answer. | `It isn't (alive)` | is not alive |
 
-He says `One thing at a time`, ahead of any other refusal, even before your first definition. The line
-changes neither your definition nor your rulings, and stays out of the dialogue.
-`It is a chair if it has legs`, `it isn't alive` and `a chair: a seat with a back` are definitions.
+A plain list is a run of alternatives that he keeps together, as in `no meat or cheese`.
+[How he reads](#how-he-reads) has the exact rules.
 
 ## Repairing a definition
 `drop FEATURE` takes every mention of one feature out of your definition, and he answers as if you'd
-typed what's left. Name it as you would in an added clause, denied or not: `drop hot`, `drop cold` and
-`drop "is not hot"` are the same. A group with nothing left in it goes, with any `not` before it.
-`A unless B` becomes `A` if B goes, and `not B` if A goes. Nothing else is simplified.
+typed what's left. Name it as you would in an added clause, denied or not: `drop hot`, `drop cold`,
+`drop not cold` and `drop "is not hot"` are the same. A group with nothing left in it goes, with any
+`not` before it. `A unless B` becomes `A` if B goes, and `not B` if A goes. Nothing else is simplified.
 
 `hint` suggests a line to type, and changes neither your position nor the dialogue:
 
@@ -83,26 +155,40 @@ The amendment and his reply leave the dialogue, and it no longer counts as an at
 that you've tried. Hints that you took still count, and the next is a new one. Another `undo` takes
 back the amendment before that.
 
-An undo never goes back past a ruling, even a repeated one, so undo a slip before you answer him. If a
-ruling is in the way, he says `You have ruled since your last amendment, so it can't be undone.` If you
-have no amendment left, he says `There is nothing to undo.`, whether or not you've ruled.
+An undo never goes back past a ruling, even a repeated or a reversed one, so undo a slip before you
+answer him. Commands and lines that he refuses don't get in its way. If a ruling does, he says
+`You have ruled since your last amendment, so it can't be undone.` If you have no amendment left, he
+says `There is nothing to undo.`, whether or not you've ruled.
+
+## Answers that have a reason
+He refuses an answer that comes with a reason, so that he doesn't mistake the reason for a new
+definition. A *verdict* is `it is`, `its` or `that is`, then perhaps `not`, then perhaps `a chair`, or
+whatever the topic is. Contractions count. Unless the whole line is a ruling, he refuses one that opens
+with a verdict if what comes straight after it is:
+
+- a pause, and then more words, as in `It is a chair. You can sit on it.` A pause is one of `.,:;!`, or
+  a dash, which is `--` or a `-` with a space before or after it.
+- `it`, `its` or `you`, even inside a bracket, as in `It isn't (it's alive)`.
+
+He says `One thing at a time`, ahead of any other refusal, even before your first definition. The line
+changes neither your definition nor your rulings, and stays out of the dialogue.
+`It is a chair if it has legs`, `it isn't alive` and `a chair: a seat with a back` are definitions.
 
 ## How he reads
-English can't always settle what you meant, so he reads by fixed rules, and brackets settle any
-doubt. Your definition means what he reads back, so check it. Unless they say otherwise, the rules
-apply to added clauses too.
+You don't need these rules for a first sitting. Unless they say otherwise, they apply to added clauses
+too. [NOTES.md](NOTES.md) has the finer points.
 
-- In the pet exam, `by a person` and `by a human` add nothing, except that `kept by` either one means
-  "has an owner". `Human` or `person` describes the thing itself only as a whole phrase, alone or
-  after `is`, `be` or `not`. He refuses any other use, such as `with a person` or `a human owner`.
-  `Non-human` can go anywhere.
-- In the pet exam, `own` adds nothing straight after `its`, and `living` adds nothing straight before
-  `in`, `at` or `indoors`.
+**Denials and exceptions**
 - A denial covers the next feature, and those that are directly beside it or tied to it by `of`, as
   in `not two slices of bread`. Articles don't count. It stops at any other word, and before a
   feature that starts with `between`, `for`, `at`, `made` or `designed`. What follows is one more
   condition. A denied bracket, and the alternatives after `without`, are denied whole. Those end
-  before one that has its own `with` or denial, as in `without arms or without wheels`.
+  before one that has its own `with` or denial, so a seat `without arms or without wheels` lacks one
+  or the other.
+- A line that starts with `except`, `except if`, `except when`, `but not if` or `but not when` does
+  just what it would with `unless`. `But not hot` adds a condition.
+
+**Lists**
 - A *plain list* is two or more phrases joined by `or`, with commas as in any list. Each phrase runs
   as far as a denial does, and those after the first have nothing but an article in front. So
   `has no arms or has wheels` isn't one. Nor is `either not padded or wooden`, since `either` keeps
@@ -124,20 +210,29 @@ apply to added clauses too.
 - The first side of an `either` runs as far as its `or`, as in
   `edible and either bread and meat or a filling`. He refuses an `either` that's left with no `or`,
   as in `either bread with meat or a bun`, where `with` takes it.
+
+**Particular words**
 - He refuses a definition with `can have`, `can be` or `not have to`, and asks for `must` or
   `must not`. Only an unknown word is reported first. `Can be eaten`, `can be sat on` and
   `you can sit on` name features, and `cannot` and `can't` deny them.
-- A line that starts with `except`, `except if`, `except when`, `but not if` or `but not when` does
-  just what it would with `unless`. `But not hot` adds a condition.
+- In the pet exam, `by a person` and `by a human` add nothing, except that `kept by` either one means
+  "has an owner". `Human` or `person` describes the thing itself only as a whole phrase, alone or
+  after `is`, `be` or `not`. He refuses any other use, such as `with a person` or `a human owner`.
+  `Non-human` can go anywhere.
+- In the pet exam, `own` adds nothing straight after `its`, and `living` adds nothing straight before
+  `in`, `at` or `indoors`.
 
 ## What's proved
+`stet prove` shows that the rules in this section hold for every exam, and not just for those that a
+test has tried.
+
 The proofs start from what he took your line to be, and stop before his choices are put into words.
 So they don't show that he understood you, or that what's printed is right. The rules below hold as
 long as the program doesn't crash or hang.
 
-No index, sum or division in the program's own code can crash it, with two exceptions that aren't
-proved: the parser's look back at the word that it has just read, and adding one to the 64-bit count of
-hints. Running out of stack or memory isn't ruled out, nor is a crash in a library.
+No index, sum or division in the program's own code can crash it, with one exception that isn't
+proved, which is adding one to the 64-bit count of hints. Running out of stack or memory isn't ruled
+out, nor is a crash in a library.
 
 Below, a case *conflicts* if your definition goes against your ruling on it or, if you've given none,
 against his own view. The *record* is the list of your definitions and rulings, in order.
@@ -196,23 +291,26 @@ against his own view. The *record* is the list of your definitions and rulings, 
   and no others.
 
 ## What's only tested
-- Reading your lines, which includes telling a verdict with a reason from a definition. Generated lines
-  are compared with what they were built to mean.
-- That typing his reading back gives the same definition. That's tried on generated definitions in
-  every topic, on every pair of features, and at the deepest nesting that he accepts.
-- That a drop simplifies nothing else and nests no deeper, and that he answers it just as he would
-  what's left.
-- The rest of a hint: that it's for the case he's pressing, which clause wins, how ties go, and that
-  its words are read as he meant them. A slow search tries each line on the whole cabinet, and then
-  pastes the printed hints to the end of the exam. That he always finds a clause rests on the examples
-  all differing, and he'd panic if he didn't.
-- That he withholds a hint that's too deep, and how many hints the final position says that you took.
-- What he says to an undo, including why he refuses one, and that after an undo he speaks just as if
-  the slip had never been typed.
-- Counting how deeply a definition nests, which the proofs take as given.
-- Putting his choices and the record into sentences, and printing them. Generated sittings are
-  compared with a notebook that's kept separately, for the case that he asks about, his reasons and
-  precedents, the `position` command and the final position. Others check your words in the
-  dialogue, and his remarks on how an amendment compares with earlier ones.
-- The cabinets: their examples all differ, each has a perfect answer, and some definition that you
-  can type fits any rulings.
+`stet test --scripts` tries the rest on chosen and on generated inputs.
+
+- His reading of your lines is only tested, and that includes telling a verdict with a reason from a
+  definition. Generated lines are compared with what they were built to mean.
+- Tests check that typing his reading back gives the same definition. They try generated definitions in
+  every topic, every pair of features, and the deepest nesting that he accepts.
+- Tests check that a drop simplifies nothing else and nests no deeper, and that he answers it just as
+  he would what's left.
+- The rest of a hint is only tested: that it's for the case he's pressing, which clause wins, how ties
+  go, and that its words are read as he meant them. A slow search tries each line on the whole cabinet,
+  and then pastes the printed hints to the end of the exam. That he always finds a clause rests on the
+  examples all differing, and he'd panic if he didn't.
+- Tests check that he withholds a hint that's too deep, and how many hints the final position says that
+  you took.
+- Tests check what he says to an undo, including why he refuses one, and that after an undo he speaks
+  just as if the slip had never been typed.
+- The count of how deeply a definition nests is only tested, and the proofs take it as given.
+- Putting his choices and the record into sentences, and printing them, is only tested. Generated
+  sittings are compared with a notebook that's kept separately, for the case that he asks about, his
+  reasons and precedents, the `position` command and the final position. Other tests check your words
+  in the dialogue, and his remarks on how an amendment compares with earlier ones.
+- Tests check that each cabinet's examples all differ, that it has a perfect answer, and that some
+  definition that you can type fits any rulings.

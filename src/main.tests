@@ -31,6 +31,30 @@ test "he answers each line as it arrives" with scenarios {
   })
 }
 
+const readme: [u8] = embed "../README.md"
+
+// The indented block of README.md that opens with these words.
+fn readme_sample(opening: Str) -> List<Text> {
+  lines = (readme.utf8() else panic("README.md isn't text")).lines()
+  start = lines.find_where(line => line.starts_with("    {opening}")) else panic("no such sample")
+  size = lines[start..].find_where(line => not line.is_empty() and not line.starts_with("    "))
+    else panic("nothing follows the sample")
+  lines[start..start + size].map(line => "{line.trim_prefix("    ")}\n")
+}
+
+// His lines start with his label, or are indented.
+fn is_typed(line: Str) -> Bool { line.get(0) is some('a'..='z') }
+
+test "the sitting in README.md runs just as it's shown" with scenarios {
+  with_program(() => {
+    shown = readme_sample("EXAMINER: Come in")
+    typed = shown.filter(line => is_typed(line)).join("")
+    printed = run_command("chair", typed + "quit\n").stdout
+    expect printed.cut_text("\nON THE CHAIR").0 == shown.filter(line => not is_typed(line)).join("")
+    expect printed.ends_with(readme_sample("THE FINAL POSITION").join(""))
+  })
+}
+
 test "a line that he can't use is explained, and the exam goes on" with scenarios {
   with_program(() => {
     output = sit("", concat(["yes\nmustard\n\u{1b}x\n", [u8(255)], "\nbread\nreverse\nhelp"]))
