@@ -18,93 +18,89 @@
     dialogue.
 
 ## Other rules
-- Equally embarrassing cases come in the cabinet's order, so the same lines always give the same exam.
-- A ruling that goes against his own view of an example replaces that view, and goes into the final
-  position as a bullet that was bitten.
-- Amending a definition doesn't concede the case that prompted it. Only a ruling does.
-- "A unless B" is "A and not B", so it excludes the thing when B holds.
+These are the ones that neither SPEC.md nor README.md gives.
+
+### Joining words and commas
 - From the tightest to the loosest, a definition's parts are joined by `not`, `and`, `or`, `, and`
-  (or `but`, or a full stop), `, or` and `unless`. README.md's rules for lists come first.
-- Outside a plain list, a joining word stops a denial too. So "no meat, or cheese" and "no meat or has
-  cheese" mean "(no meat) or cheese".
-- A plain list ends before an alternative that isn't plain, so "no arms or legs or has wheels" admits
-  anything with wheels. "Can be eaten" is one feature with a verb of its own, so it isn't plain after
-  an "or", and its "be" starts no list.
-- In a plain list, as in any, a ", or" takes three or more items. It looks at the last three, and if
-  one is a longer phrase, the first two need a comma between them. So it divides the line in "no meat
-  or cheese, or a sweet filling". "Tame, has a name, or works" is three alternatives.
-- A comma before a plain list looks past it, as it would past a bracket. So "furniture, which has a
-  back or arms" has to be furniture, and "tame, has a name or works" has to be tame.
-- A plain list ends the alternatives of "with" or "either", as a bracket does. So in "with meat or a
-  filling that is hot or sweet", it's the whole thing that's hot or sweet.
-- "Either" keeps just the one "or" that it would have if there were no plain lists. So "either padded
-  or no arms or wheels" denies the wheels too.
-- Once a denial has stopped, an "or" belongs where it would if "and" had been typed at the stop. So
-  "bread without meat in a bun or cheese" is "(bread, no meat and a bun) or cheese", and "with no
-  meat" goes the same way. But "either" always keeps its "or".
-- Only a "with" or a bracket straight after "either" shares its "or", as in "either with meat or with
-  cheese". A later "with" takes the "or", so he asks for brackets unless another is left for "either".
-  It takes a whole list, commas and all, so he asks about "either bread with meat, or cheese, or a bun".
-- "Without" doesn't deny an alternative that has its own "with" or denial. "A seat without arms or
-  without wheels" is a seat that lacks one or the other.
-- "Human" is a whole phrase if a denial wouldn't run on from it. It's alone at the start, or after a
-  joining word or an opening bracket, unless a verb such as "is", "has" or "must" comes next. So
-  "neither human nor wild" and "must be human" are read, and "no human" and "a person has it" aren't.
-- A phrase is "straight after" an opening list even if a comma comes first. So "meat or cheese, in a
-  bun" needs the bun, unless a later "or" makes that comma part of the list. The list may also start
-  with "either" or "with".
-- An opening list has no denial in it, so "no meat, or cheese in a bun" doesn't share the bun.
-- An opening list shares just its phrase, and not a later "or": "meat or cheese in a bun or wrapped"
-  admits anything that's wrapped.
-- "Meat or cheese, or a filling" is a list of three, unless its first or last feature belongs to a
-  longer alternative, as in "bread with meat or cheese, or a filling in a bun". "Meat, cheese, or a
-  filling" is a list whatever phrase follows it.
-- A ", or" after a list's first item is part of the list only if the second item has one too, and the
-  first three items would be one list without that comma. So it divides the line in "no meat, or cheese
-  or a bun", and in "no hot meat, or cheese, or layers, or a bun".
-- A comma in a list stands for the next joining word, or for `and` if there's none, or if `with`,
-  `without` or `either` comes first. It stands for `nor` only after the list's last denial, so
-  "neither hot, sweet nor wrapped" excludes all three. A `neither` and its `nor`s are one condition.
+  (or `but`, or a full stop), `, or` and `unless`. The rules for lists come first.
 - Within a line, a second `unless` is an exception to the exception. A line that starts with `unless`
   adds one more exception to the whole definition.
+- A comma stands for the next joining word, or for `and` if there's none, or if `with`, `without` or
+  `either` comes first. It looks past a bracket or a plain list, so "tame, has a name or works" has to
+  be tame. It stands for `nor` only after the list's last denial, so "neither hot, sweet nor wrapped"
+  excludes all three. A `neither` and its `nor`s are one condition.
+- A ", or" divides the line, as in "no meat, or cheese", unless it's in a list of three or more items.
+  That depends on the two items before it and the one after, and a plain list counts only its own. So
+  "tame, has a name, or works" is three alternatives.
+  - "A, B, or C" with single features is a list whatever phrase follows it.
+  - "A or B, or C" is a list only if all three are single features, and neither A nor C belongs to a
+    longer alternative. So it's divided in "no meat or cheese, or a sweet filling", and in "bread with
+    meat or cheese, or a filling in a bun".
+  - A ", or" after the first item is in the list only if the second item has one too, and the first
+    three items would be a list without that comma. So it divides "no meat, or cheese or a bun", and
+    "no hot meat, or cheese, or layers, or a bun".
+- "Either" keeps just the one "or" that it would have if there were no plain lists, even past the end of
+  a denial. So "either padded or no arms or wheels" denies the wheels too. Only a "with" or a bracket
+  straight after it shares that "or", as in "either with meat or with cheese". A later "with" takes a
+  whole list, commas and all, so he asks for brackets in "either bread with meat, or cheese, or a bun".
+
+### Denials and lists
+- Once a denial has stopped, an "or" belongs where it would if "and" had been typed at the stop. So
+  "bread without meat in a bun or cheese" is "(bread, no meat and a bun) or cheese", and "with no
+  meat" goes the same way.
+- A plain list ends before an alternative that isn't plain, so "no arms or legs or has wheels" admits
+  anything with wheels.
+- A plain list ends the alternatives of "with" or "either", as a bracket does. So in "with meat or a
+  filling that is hot or sweet", it's the whole thing that's hot or sweet.
+- An opening list may start with "either" or "with", but has no denial in it, so "no meat, or cheese in
+  a bun" doesn't share the bun. A comma may come before its phrase, as in "meat or cheese, in a bun",
+  unless a later "or" makes that comma part of the list. It shares just that phrase, so "meat or cheese
+  in a bun or wrapped" admits anything that's wrapped.
 - A definition may nest 100 levels deep, where each denial, `unless`, and run of `and` or of `or` is
   a level. A deeper one is refused, even if it's built by adding clauses, and so is a line with more
   than 100 brackets open at once.
-- A line that he can't use changes nothing, and stays out of the dialogue. That includes a ruling
-  before the first definition, and the word "yes" or "no" with a reason after it.
+
+### Particular words
+- "Can be eaten" is one feature with a verb of its own, so it isn't plain after an "or", and its "be"
+  starts no list. "Cannot be eaten" is read just as "is not edible" is, so "cannot be eaten or sweet"
+  denies both. A "can be" that names no feature is refused even in "something can be a chair if it has
+  legs".
+- "Human" is a whole phrase if a denial wouldn't run on from it. It's alone at the start, or after a
+  joining word or an opening bracket, unless a verb such as "is", "has" or "must" comes next. So
+  "neither human nor wild" and "must be human" are read, and "no human" and "a person has it" aren't.
 - Where "own" or "living" adds nothing, it's treated as "kept" is. It stops a denial, isn't plain after
   an "or", and doesn't start a phrase that an opening list shares.
-- "Can be" is refused anywhere in a definition, even in "something can be a chair if it has legs".
-- "Cannot be eaten" is read just as "is not edible" is, so its denial runs on: "cannot be eaten or
-  sweet" denies both.
-- An opening "no" starts a definition only if a feature comes next, or next inside a bracket, as in
-  "no meat". So "no its not bread", "no (it has no bread)" and "no - sweet" are refused.
+
+### Answers and rulings
+- A ruling may stop at "is" or "is not", as in "it is", but "it is a" is unfinished and is refused. A
+  ruling before the first definition is refused too.
+- A "yes" with more after it is refused, unless the whole line is a ruling. So is a "no", unless a
+  feature comes next, or next inside a bracket, as in "no meat". So "no its not bread", "no (it has no
+  bread)" and "no - sweet" are refused.
 - A pause may follow any verdict that the line opens with, and not just the longest, so "it is - not
-  alive" is refused. Quotation marks don't hide a verdict, and a bracket or a question mark after the
-  pause counts as a word. "It is the chair" isn't a verdict, though alone it's a ruling.
-- A ruling may stop at "is" or "is not", as in "it is", but "it is a" is unfinished and is refused.
-- In the dialogue, an answer that's a sentence is printed as I typed it, and the others, such as `y` and
-  `of course not`, as "Yes." or "No."
-- Just after a concession he wants an amendment, and doesn't take a bare yes or no as a ruling.
-- `reverse` applies to the ruling that he's holding against you, or else to one that you've just given.
-- A drop is an amendment. He answers as if what's left had been typed, it counts as an attempt, and
-  the dialogue has the words that were typed.
+  alive" is refused. A bracket or a question mark after the pause counts as a word. "It is the chair"
+  isn't a verdict, though alone it's a ruling.
+- Quotation marks don't hide a verdict or its dash, but they do hide the dash after a "no". So
+  `"It is" - sweet` is refused, and `"No" - sweet` is a definition.
+- The dialogue prints a drop, and an answer that's a sentence, as I typed it. The other answers, such
+  as `y` and `of course not`, are printed as "Yes." or "No."
+
+### Amendments and hints
+- Retyping the definition that I already hold is an amendment, and takes an undo of its own.
 - A drop is refused for the first of these that applies: it has an unknown word, it isn't one feature
-  or its denial, there's no definition yet, the definition doesn't mention the feature, or nothing
-  would be left. Whatever else he'd refuse in a clause, such as "can be hot", isn't one feature.
-- `drop not cold` is the same as `drop hot`, however many denials there are.
-- A hint names a feature to drop in the words that `features` uses. A clause's facts come in the order
-  of `features`, and are worded as in his readings.
-- A tie between hints goes to the line whose first differing feature comes earlier in `features`.
+  under any number of denials, there's no definition yet, the definition doesn't mention the feature, or
+  nothing would be left. Whatever else he'd refuse in a clause, such as "can be hot", isn't one feature.
+- A hint names a feature to drop in the words that `features` uses, and words a clause's facts as in his
+  readings. The facts come in the order of `features`, and a tie between hints goes to the line whose
+  first differing feature comes earlier there.
 - A hint's "unless" is turned round if its only fact is a feature that the case lacks, as in "and it
   is edible".
-- If he'd refuse the line that he picked as too deep, he asks for a new definition, and doesn't try
-  another line. That doesn't count as a hint, and nor does asking before the first definition.
+- If the line that he picked is too deep, he doesn't try another. That doesn't count as a hint, and nor
+  does asking before the first definition.
 - Asking for a hint again before the next definition, ruling or undo counts only once. A clause or a
   drop is a definition, a reversal or a repeated ruling is a ruling, and a line that he refuses is none
   of them, even if it's `undo`.
-- A reversal stops an undo, as any ruling does. Commands and lines that he refuses don't get in its way.
-- Retyping the definition that I already hold is an amendment, and takes an undo of its own.
-- He cites a ruling as a precedent if its example differs from the case at hand in at most two features.
-- The exam ends as soon as he has nothing left. The end of the input counts as `quit`. So does
-  input that can't be read, which also gives an error and exit code 1. Nothing is saved.
+
+### The sitting
+- The same lines always give the same exam.
+- Input that can't be read ends the exam as `quit` does, and also gives an error and exit code 1.
